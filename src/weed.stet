@@ -1,0 +1,50 @@
+// A tumbleweed: a tree of single steps on the lattice.
+
+import ./grid { Point }
+
+// Knots are the lattice points that a weed passes through. Knot 0 is the root, which is its own
+// parent, and every other knot is one step from an earlier one.
+pub data Weed { center: Point, radius: Int, knots: List<Point>, parents: List<Size> }
+
+// Returns the knots on the only way from one knot to another, including both.
+pub fn Weed.route(self, from: Size, to: Size) -> List<Size> {
+  var up = List<Size>(), down = List<Size>(), start = from, end = to
+  while start != end {
+    if start > end {
+      up.push(start)
+      start = @parents[start]
+    } else {
+      down.push(end)
+      end = @parents[end]
+    }
+  }
+
+  up.push(start)
+  up + down.reversed()
+}
+
+// Returns the knots that are one step along a twig from this one.
+pub fn Weed.neighbors(self, knot: Size) -> List<Size> {
+  var found = List<Size>()
+  if knot > 0 { found.push(@parents[knot]) }
+  for child in knot + 1..@knots.size {
+    if @parents[child] == knot { found.push(child) }
+  }
+
+  found
+}
+
+// Returns the knots where a twig ends.
+pub fn Weed.tips(self) -> List<Size> {
+  var found = List<Size>()
+  for knot in 0..@knots.size {
+    if @neighbors(knot).size == 1 { found.push(knot) }
+  }
+
+  found
+}
+
+// Returns the way from the root to each other tip. Together they cover every step.
+pub fn Weed.strokes(self) -> List<List<Point>> {
+  @tips().filter(tip => tip != 0).map(tip => @route(0, tip).map(knot => @knots[knot]))
+}
