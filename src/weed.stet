@@ -48,3 +48,31 @@ pub fn Weed.tips(self) -> List<Size> {
 pub fn Weed.strokes(self) -> List<List<Point>> {
   @tips().filter(tip => tip != 0).map(tip => @route(0, tip).map(knot => @knots[knot]))
 }
+
+// Returns the eight ways up that a weed can land, turned and flipped about the origin.
+pub fn Weed.tumbles(self) -> List<Weed> {
+  var found = List<Weed>(), turned = copy self
+  for _ in 0..4 {
+    found.push(turned)
+    found.push(turned.mapped(at => Point { x: -at.x, y: at.y }))
+    turned = turned.mapped(at => Point { x: -at.y, y: at.x })
+  }
+
+  found
+}
+
+pub fn Weed.moved(self, offset: Point) -> Weed { @mapped(at => at.plus(offset)) }
+
+fn Weed.mapped(self, move: fn(Point) -> Point) -> Weed {
+  Weed { ..copy self, center: move(@center), knots: @knots.map(at => move(at)) }
+}
+
+// Returns the doubled middle of each step.
+pub fn Weed.middles(self) -> List<Point> {
+  var found = List<Point>()
+  for knot in 1..@knots.size {
+    found.push(grid.doubled_middle(@knots[knot], @knots[@parents[knot]]))
+  }
+
+  found
+}

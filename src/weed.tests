@@ -12,3 +12,5 @@ expect forked.route(1, 1) == [1]
 expect forked.neighbors(1) == [0, 2, 3]
 expect forked.tips() == [0, 2, 3]
 expect forked.strokes().map(stroke => stroke.size) == [3, 3]
+expect Set.of(forked.tumbles().map(tumble => tumble.knots)).size == 8
+expect forked.moved(Point { x: 3, y: 4 }).knots[0] == Point { x: 3, y: 3 }

@@ -1,0 +1,41 @@
+import ./growth { Rules }
+import ./samples { Count, heap_of }
+
+test "the first weed leans on the door, and each other touches an earlier one" (
+  count: Count,
+  rules: Rules,
+) {
+  weeds = heap_of(count, rules).weeds
+  expect weeds[0].knots.any(at => at.y == 0)
+  expect weeds[0].knots.any(at => at.x == 0 and at.y <= house.door_height)
+  for index in 1..weeds.size {
+    expect weeds[..index].any(other => other.knots.any(at => weeds[index].knots.has(at)))
+  }
+}
+
+test "twigs never share a step, or cross between lattice points" (count: Count, rules: Rules) {
+  var middles = List<Point>()
+  for weed in heap_of(count, rules).weeds {
+    for knot in 1..weed.knots.size {
+      middles.push(weed.knots[knot].plus(weed.knots[weed.parents[knot]]))
+    }
+  }
+
+  expect Set.of(middles).size == middles.size
+}
+
+fn height(wind: Dial) -> Int { heap_of(12, Rules { wind }).weeds.sum(weed => weed.center.y) }
+
+expect height(0) < height(10)
+
+test "a weed with a prop on only one side isn't balanced" {
+  weed = growth.grow("bank", Rules {}).moved(Point { x: 50, y: 50 })
+  left = Touch { at: Point { x: 45, y: 45 }, support: :weed(0) }
+  right = Touch { at: Point { x: 55, y: 45 }, support: :weed(1) }
+  expect is_balanced(weed, [left, right])
+  expect not is_balanced(weed, [left]) and not is_balanced(weed, [right])
+}
+
+test "dense weeds in a gale still find a place" {
+  expect heap_of(4, Rules { forking: 10, curl: 2, wind: 10, seed: 4 }).weeds.size == 4
+}
