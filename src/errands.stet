@@ -1,0 +1,69 @@
+// Reads what someone meant to do, and finds the place name in it.
+
+import unicode
+
+// `words` seeds the weed, and `place` names its line and its stops.
+pub data Errand { words: Text, place: Text }
+
+const longest_place = 20  // In characters. A longer name wouldn't fit among the twigs.
+
+// Words that get an errand going, but aren't the name of anywhere.
+const openers: List<Text> = [
+  "a", "an", "at", "by", "go", "i", "in", "into", "must", "need", "nip", "pop", "really",
+  "remember", "round", "should", "the", "to", "visit",
+]
+
+// Words that are left out wherever they are.
+const articles: List<Text> = ["a", "an", "my", "some", "that", "the"]
+
+// Words that stay in lower case, and that a shortened name can't end with.
+const joiners: List<Text> = ["about", "and", "at", "for", "from", "in", "of", "on", "to", "with"]
+
+// Returns none for a line with nothing on it.
+pub fn read(line: Str) -> Errand? {
+  var words = List<Text>()
+  for word in unicode.split_where(line, c => c.is_space() or not is_drawable(c)) {
+    if not word.is_empty() { words.push(unicode.nfc(word)) }
+  }
+
+  if words.size > 1 and ["-", "*", "•"].any(bullet => words[0] == bullet) { _ = words.remove(0) }
+  if words.is_empty() { return none }
+  Errand { words: unicode.lower(words.join(" ")), place: place_name(words) }
+}
+
+// XML can't hold most control characters, and the others could reorder a label. Joiners are part
+// of some scripts' spelling.
+fn is_drawable(c: Char) -> Bool { unicode.is_printable(c) or c is '\u{200c}' | '\u{200d}' }
+
+fn place_name(words: [Text]) -> Text {
+  start = words.find_where(word => not is_among(openers, word)) else 0
+  var kept: List<Text> = [shortened(words[start])]
+  for word in words[start + 1..] {
+    if is_among(articles, word) { continue }
+    if unicode.grapheme_count("{kept.join(" ")} {word}") > longest_place { break }
+    kept.push(word)
+  }
+
+  while kept.size > 1 and is_among(joiners, kept[kept.size - 1]) { _ = kept.pop() }
+  capitalized(kept.map(word => title_word(word)).join(" "))
+}
+
+fn is_among(list: [Text], word: Str) -> Bool { list.has(unicode.lower(word)) }
+
+fn shortened(word: Str) -> Text {
+  if unicode.grapheme_count(word) <= longest_place { return word }
+  "{unicode.first_graphemes(word, longest_place - 1)}…"
+}
+
+fn title_word(word: Str) -> Text {
+  if is_among(joiners, word) { unicode.lower(word) } else { capitalized(word) }
+}
+
+fn capitalized(text: Str) -> Text {
+  var result = ""
+  for c in text.chars {
+    result.push_char(if result.is_empty() { unicode.title_char(c) } else { c })
+  }
+
+  result
+}
