@@ -1,0 +1,66 @@
+// Draws a network as an SVG poster.
+
+import markup
+import ./network { Network }
+import ./page { Box }
+import ./palette
+import ./scenery
+
+const margin = 70
+const title_height = 110
+const narrowest_sheet = 1400
+
+pub fn poster(map: Network) -> Text {
+  content = extent(map)
+  left = content.left - margin
+  sheet = Box {
+    left,
+    top: content.top - title_height - margin,
+    right: max(content.right + margin, left + narrowest_sheet),
+    bottom: margin,
+  }
+
+  width = sheet.right - sheet.left
+  height = sheet.bottom - sheet.top
+  svg: Html = """
+    <svg xmlns="http://www.w3.org/2000/svg" viewBox="{sheet.left} {sheet.top} {width} {height}" font-family="Helvetica, Arial, 'Liberation Sans', sans-serif" fill="{palette.ink}">
+    <title>All Lines from the Doormat</title>
+    <rect x="{sheet.left}" y="{sheet.top}" width="{width}" height="{height}" fill="{palette.paper}"/>
+    {title(sheet)}
+    {scenery.ground(sheet)}
+    {scenery.doormat(map.doormat)}
+    {scenery.cottage()}
+    {lines(map)}
+    </svg>
+
+    """
+  svg.xml()
+}
+
+fn extent(map: Network) -> Box {
+  var box = scenery.house_box
+  for weed in map.heap.weeds {
+    for at in weed.knots { box = box.joined(page.pixel(at).square(page.line_width)) }
+  }
+
+  box
+}
+
+fn title(sheet: Box) -> Html {
+  x = sheet.left + margin
+  y = sheet.top + margin
+  """
+    <text x="{x}" y="{y + 24}" font-size="42" font-weight="bold">All Lines from the Doormat</text>
+    <text x="{x}" y="{y + 56}" font-size="18" fill="{palette.faint_ink}">Why you will be staying in today</text>
+    """
+}
+
+fn lines(map: Network) -> Html {
+  var paths = List<Html>()
+  for line, weed in map.heap.weeds {
+    data = weed.strokes().map(stroke => page.rounded_path(stroke)).join("")
+    paths.push("<path class=\"line\" stroke=\"{palette.line_color(line)}\" d=\"{data}\"/>\n")
+  }
+
+  "<g fill=\"none\" stroke-width=\"{page.line_width}\" stroke-linecap=\"round\">\n{paths}</g>"
+}

@@ -1,0 +1,40 @@
+import server/scenarios { CommandResult, run_command }
+
+fn with_tool(scene: fn()) { scenarios.run(main, autostart: false, scene) }
+
+test "errands come from the arguments or from standard input, a line for each" with scenarios {
+  with_tool(() => {
+    printed = run_command("bank dentist")
+    expect printed.exit_code == 0 and printed.stderr == ""
+    expect printed.stdout.count("class=\"line\"") == 2
+    expect run_command("", input: "bank\n\ndentist\n") == printed
+  })
+}
+
+test "--out saves what would have been printed" with scenarios {
+  with_tool(() => {
+    expect run_command("bank -o map.svg") == CommandResult {}
+    expect scenarios.read_file("map.svg") == run_command("bank").stdout
+    expect run_command("bank -o nowhere/map.svg").exit_code == 1
+  })
+}
+
+test "each option changes the map" with scenarios {
+  option = each("--wind 10", "--forking 10", "--curl 0", "--seed -7")
+  with_tool(() => {
+    changed = run_command("bank {option}")
+    expect changed.exit_code == 0 and changed != run_command("bank")
+  })
+}
+
+test "mistakes are refused" with scenarios {
+  with_tool(() => {
+    expect run_command("", input: " \n") == CommandResult {
+      exit_code: 2,
+      stderr: "doormat: no errands were given, so the door is clear\n",
+    }
+
+    too_windy = run_command("bank --wind 11")
+    expect too_windy.exit_code == 2 and too_windy.stderr.contains("0 to 10")
+  })
+}

@@ -1,0 +1,59 @@
+// Positions on the page, in pixels. The foot of the door is at (0, 0), and y grows downward.
+
+import ./grid { Heading, Point }
+
+pub const cell = 24  // Pixels from one lattice point to the next.
+pub const line_width = 6
+
+pub data Pixel { x: Int, y: Int }
+
+pub fn pixel(point: Point) -> Pixel { Pixel { x: point.x * cell, y: -point.y * cell } }
+
+// Moves by about this distance.
+pub fn Pixel.toward(self, heading: Heading, distance: Int) -> Pixel {
+  each_way = if heading.dx != 0 and heading.dy != 0 { distance * 5 / 7 } else { distance }
+  Pixel { x: @x + heading.dx * each_way, y: @y - heading.dy * each_way }
+}
+
+const bend_length = 12  // How far before a corner its curve begins.
+
+// Returns SVG path data for a run of single steps, with its corners rounded. The curves are tight
+// enough that each corner's lattice point is still under the ink.
+pub fn rounded_path(points: [Point]) -> Text {
+  var path = ""
+  for index, point in points {
+    at = pixel(point)
+    if index == 0 or index == points.size - 1 {
+      path.add("{if index == 0 { "M" } else { "L" }}{at.x} {at.y}")
+      continue
+    }
+
+    back = grid.heading_between(point, points[index - 1])
+    ahead = grid.heading_between(point, points[index + 1])
+    if ahead == back.turned(4) { continue }
+    start = at.toward(back, bend_length)
+    end = at.toward(ahead, bend_length)
+    path.add("L{start.x} {start.y}Q{at.x} {at.y} {end.x} {end.y}")
+  }
+
+  path
+}
+
+expect rounded_path([grid.origin, Point { x: 1, y: 0 }, Point { x: 2, y: 0 }, Point { x: 3, y: 1 }])
+  == "M0 0L36 0Q48 0 56 -8L72 -24"
+
+pub data Box { left: Int, top: Int, right: Int, bottom: Int }
+
+pub fn Pixel.square(self, radius: Int) -> Box {
+  Box { left: @x - radius, top: @y - radius, right: @x + radius, bottom: @y + radius }
+}
+
+// Returns the smallest box that holds both.
+pub fn Box.joined(self, other: Box) -> Box {
+  Box {
+    left: min(@left, other.left),
+    top: min(@top, other.top),
+    right: max(@right, other.right),
+    bottom: max(@bottom, other.bottom),
+  }
+}

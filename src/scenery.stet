@@ -1,0 +1,68 @@
+// The parts of the picture that aren't the network.
+
+import markup
+import ./grid { Point }
+import ./house
+import ./page { Box, cell }
+import ./palette
+
+// Surfaces are set back by half a line's width, so that a twig lies on them and not in them.
+pub const setback = page.line_width / 2
+
+pub const house_box = Box {
+  left: -house.width * cell,
+  top: -(house.wall_height + house.width / 2) * cell,
+  right: 0,
+  bottom: 0,
+}
+
+pub fn ground(sheet: Box) -> Html {
+  width = sheet.right - sheet.left
+  """
+    <rect x="{sheet.left}" y="{setback}" width="{width}" height="{sheet.bottom}" fill="{palette.earth}"/>
+    <path d="M{sheet.left} {setback + 1}h{width}" stroke="#b9ad92" stroke-width="2"/>
+    """
+}
+
+// The mat runs from the door to a little past this point.
+pub fn doormat(covers: Point) -> Html {
+  length = page.pixel(covers).x + 2 * cell
+  """
+    <rect x="0" y="{setback}" width="{length}" height="12" rx="3" fill="#c49a5c"/>
+    <path d="M6 {setback + 6}H{length - 4}" stroke="#9c7438" stroke-width="7" stroke-dasharray="2 5"/>
+    """
+}
+
+// Somebody is at the window, with a cup of tea.
+pub fn cottage() -> Html {
+  left = house_box.left + 2 * setback
+  eaves = -house.wall_height * cell + setback
+  middle = left / 2
+  ridge = eaves + middle
+  door_top = -house.door_height * cell
+  """
+    <g id="house" transform="translate({-setback - 1} {setback})" stroke="#59607a" stroke-width="2.5" stroke-linejoin="round" stroke-linecap="round">
+    <path d="M{left + 42} {eaves}v-120h36v120z" fill="#d9b8a3"/>
+    <path d="M{left + 60} {eaves - 134}v-8q0-8-6-14l-14-14q-6-6-14-6h-40" fill="none" stroke="#d9d6d0" stroke-width="6"/>
+    <path d="M{left} 0V{eaves}L{middle} {ridge}L0 {eaves}V0z" fill="#fffefa"/>
+    <path d="M{left} {eaves}L{middle} {ridge}L0 {eaves}z" fill="#c3cedb"/>
+    <circle cx="{middle}" cy="{eaves - 62}" r="22" fill="#fffefa"/>
+    <path d="M{middle - 22} {eaves - 62}h44m-22-22v44" fill="none"/>
+    <g id="door">
+    <path d="M-104 0V{door_top}H0V0z" fill="#7fa99b"/>
+    <path d="M-86 {door_top + 20}h68v84h-68zM-86-104h68v82h-68z" fill="#93b9ac" stroke-width="1.5"/>
+    <path d="M-68-137h40v10h-40z" fill="#f2d488" stroke-width="1.5"/>
+    <circle cx="-89" cy="-132" r="6" fill="#f2d488" stroke-width="1.5"/>
+    </g>
+    <g transform="translate({left + 48} -236)">
+    <path d="M0 0h128v124H0z" fill="#fbe9b4"/>
+    <path d="M34 124q0-36 28-36t28 36z" fill="#59607a"/>
+    <circle cx="64" cy="66" r="17" fill="#59607a"/>
+    <path d="M98 110h16v6q0 8-8 8t-8-8zm16 2q8 0 6 5t-7 3" fill="#fffefa" stroke-width="1.5"/>
+    <path d="M106 103q-5-5 0-10t0-10" fill="none" stroke-width="1.2"/>
+    <path d="M0 0h40Q34 50 0 74zM128 0H88q6 50 40 74z" fill="#e9b5a8" stroke-width="1.5"/>
+    <path d="M-8 124h144v9H-8z" fill="#c3cedb"/>
+    </g>
+    </g>
+    """
+}
