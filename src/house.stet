@@ -14,8 +14,6 @@ pub fn roof_height(x: Int) -> Int? {
 
 pub fn is_roof(at: Point) -> Bool { roof_height(at.x) == at.y }
 
-pub fn is_front_wall(at: Point) -> Bool { at.x == 0 and 0 <= at.y <= wall_height }
-
 pub fn is_door(at: Point) -> Bool { at.x == 0 and 0 < at.y <= door_height }
 
 // Whether a point is under the ground or inside the house. Their surfaces aren't solid.

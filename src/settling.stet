@@ -1,6 +1,6 @@
 // Blows weeds in from the right, one by one, and finds where each comes to rest.
 //
-// A weed falls like a ball that's a little smaller than itself, so its outer twigs tangle with its
+// A weed falls like a soft ball, which sinks in a little, so its outer twigs tangle with its
 // neighbors'. Of the places where it could land, it takes the one that gravity and the wind like
 // best, among those where it's propped on both sides and its twigs meet the others cleanly.
 
@@ -10,24 +10,26 @@ import ./heap { Heap, Support }
 import ./house
 import ./weed { Weed }
 
-// Each of the first four weeds touches the one before, which gives the beetle its three changes.
-pub const chain_length = 4
-
 // How far above its lowest landing a weed's twigs may hold it. It's enough to take in the landings
 // where two weeds only touch at their outermost points, which even the densest weeds can do
 // cleanly.
-const springiness = 9
+const springiness = 10
+
+const deepest_tangle = 5  // How far one weed's rim may be pressed into another's.
 
 // A heap, with what's needed to look up its twigs by position.
 type Site {
   heap: Heap,
   wind: Dial,
+  balls: List<Ball> = [],
   owners: Map<Point, Size> = Map(),
   middles: Set<Point> = Set(),
   meetings: Set<Point> = Set(),
 }
 
-data Landing { tumble: Size, center: Point }
+data Ball { center: Point, radius: Int }
+
+data Landing { tumble: Size, center: Point, cost: Int }
 
 data Touch { at: Point, support: Support }
 
@@ -51,6 +53,7 @@ fn Site.add(edit self, take weed: Weed, support: Support) {
     if @owners.has(at) { @meetings.add(at) } else { @owners[at] = @heap.weeds.size }
   }
 
+  @balls.push(Ball { center: weed.center, radius: weed.radius })
   @middles.extend(weed.middles())
 
   // allow(slow-guard): It checks one weed against the one thing that it rests on.
@@ -67,7 +70,7 @@ fn Site.resting_place(self, weed: Weed) -> (Weed, Support) {
       moved = tumbles[landing.tumble].moved(landing.center)
       touches = @touches(moved)
       foothold = touches.first_where(touch => touch.at.y < moved.center.y) else continue
-      if must_balance and not is_balanced(moved, touches) { continue }
+      if must_balance and not @is_balanced(moved, touches) { continue }
       if @joins_heap(moved, touches) and @meets_cleanly(moved) { return (moved, foothold.support) }
     }
   }
@@ -75,31 +78,54 @@ fn Site.resting_place(self, weed: Weed) -> (Weed, Support) {
   panic("every landing of this weed lays one twig along another")
 }
 
-// Returns the places that a weed could drop to from above, best first.
+// Returns the places that a weed could drop to from above, or roll to along the ground, best first.
 fn Site.landings(self, tumbles: [Weed]) -> List<Landing> {
   radius = tumbles[0].radius
-  farthest = @heap.weeds.map(weed => weed.center.x).max() else 0
+  farthest = @balls.map(ball => ball.center.x).max() else 0
   var found = List<Landing>()
-  for x in -house.width / 2..=farthest + 2 * growth.max_reach {
-    on_heap = @height_on_heap(x, radius)
+  for x in 0..=farthest + 2 * growth.max_reach {
+    nearby = @balls.filter(ball => (ball.center.x - x).abs() < ball.radius + radius)
+    on_heap = height_on_heap(nearby, x, radius)
     for tumble, weed in tumbles {
       floor = height_on_floor(weed, x)
-      for y in max(floor, on_heap)..=max(floor, on_heap + springiness) {
-        found.push(Landing { tumble, center: Point { x, y } })
+      for y in [floor]
+          + List.filled_by(springiness, lift => on_heap + lift).filter(y => y > floor) {
+        center = Point { x, y }
+        depth = tangle_depth(nearby, Ball { center, radius })
+        if depth <= deepest_tangle {
+          found.push(Landing { tumble, center, cost: cost(center, depth, @wind) })
+        }
       }
     }
   }
 
-  // A stronger wind counts distance from the door for more, and so builds a steeper heap.
-  found.sort_by_int(landing => 10 * landing.center.y + (3 + @wind) * landing.center.x)
+  found.sort_by_int(landing => landing.cost)
   found
 }
 
+// A stronger wind counts distance from the door for more, and so builds a steeper heap. It also
+// drives the weeds deeper into each other.
+fn cost(center: Point, depth: Int, wind: Dial) -> Int {
+  10 * center.y + (2 + wind) * center.x + 30 * max(depth - 1 - wind / 3, 0)
+}
+
+// How far a ball is pressed into the others.
+fn tangle_depth(others: [Ball], ball: Ball) -> Int {
+  var depth = 0
+  for other in others {
+    reach = ball.radius + other.radius
+    squared_distance = ball.center.squared_distance(other.center)
+    if squared_distance < reach * reach { depth = max(depth, reach - squared_distance.isqrt()) }
+  }
+
+  depth
+}
+
 // How high a weed's center is when it's dropped at x, and sinks as far as it can into the others.
-fn Site.height_on_heap(self, x: Int, radius: Int) -> Int {
+fn height_on_heap(others: [Ball], x: Int, radius: Int) -> Int {
   var height = 0
-  for other in @heap.weeds {
-    apart = radius + other.radius - (2 + @wind / 3)
+  for other in others {
+    apart = radius + other.radius - deepest_tangle
     across = (x - other.center.x).abs()
     if across < apart {
       height = max(height, other.center.y + (apart * apart - across * across).isqrt())
@@ -132,28 +158,38 @@ fn Site.touches(self, weed: Weed) -> List<Touch> {
   found
 }
 
-// Something on the left holds the weed against the wind, and something on the right holds it up.
-fn is_balanced(weed: Weed, touches: [Touch]) -> Bool {
-  is_blocked = weed.knots.any(at => house.is_front_wall(at))
-    or touches.any(touch => touch.support is not :ground and touch.at.x < weed.center.x)
-  is_held_up = touches.any(touch => {
-    touch.support is :ground or (touch.at.x >= weed.center.x and touch.at.y < weed.center.y)
-  })
-
-  is_blocked and is_held_up
-}
-
-// The first weed sits on the doormat and leans on the door. Every other touches an earlier one.
-fn Site.joins_heap(self, weed: Weed, touches: [Touch]) -> Bool {
-  count = @heap.weeds.size
-  if count == 0 {
-    return weed.knots.any(at => house.is_door(at))
-      and touches.any(touch => touch.support is :ground)
+// A weed is steady on the ground, or in the hollow between a weed on its right and either a weed or
+// the roof on its left. Anywhere else, it would roll off.
+fn Site.is_balanced(self, weed: Weed, touches: [Touch]) -> Bool {
+  var is_blocked = false, is_propped = false
+  for touch in touches {
+    match touch.support {
+      :ground => return true
+      :roof => is_blocked = true
+      :weed(index) => {
+        offset = @heap.weeds[index].center.minus(weed.center)
+        if offset.x < 0 { is_blocked = true }
+        if offset.x > 0 and offset.y < 0 { is_propped = true }
+      }
+    }
   }
 
-  touches.any(touch => {
-    touch.support is :weed(other) and (count >= chain_length or other == count - 1)
-  })
+  is_blocked and is_propped
+}
+
+// The first weed sits on the doormat and leans on the door, and the second rolls up behind it, so
+// that the heap has a base. Each weed after the first touches an earlier one. The first four have
+// to form a chain from the door, so that the beetle can make three changes.
+fn Site.joins_heap(self, weed: Weed, touches: [Touch]) -> Bool {
+  touched = touches.filter_map(touch => if touch.support is :weed(index) { index } else { none })
+  is_grounded = touches.any(touch => touch.support is :ground)
+  match @heap.weeds.size {
+    0 => weed.knots.any(at => house.is_door(at)) and is_grounded
+    1 => touched.has(0) and is_grounded
+    2 => touched.has(1)
+    3 => touched.has(2) or (touched.has(1) and @heap.weeds[2].knots.any(at => @owners[at] == 0))
+    else => not touched.is_empty()
+  }
 }
 
 // Twigs may only meet at lattice points, two weeds at a time, with room to draw each interchange.

@@ -28,12 +28,14 @@ fn height(wind: Dial) -> Int { heap_of(12, Rules { wind }).weeds.sum(weed => wee
 
 expect height(0) < height(10)
 
-test "a weed with a prop on only one side isn't balanced" {
-  weed = growth.grow("bank", Rules {}).moved(Point { x: 50, y: 50 })
-  left = Touch { at: Point { x: 45, y: 45 }, support: :weed(0) }
-  right = Touch { at: Point { x: 55, y: 45 }, support: :weed(1) }
-  expect is_balanced(weed, [left, right])
-  expect not is_balanced(weed, [left]) and not is_balanced(weed, [right])
+test "a weed that's off the ground isn't perched on a single weed" {
+  weeds = heap_of(12, Rules { wind: each(0, 4, 10), seed: each(0..4) }).weeds
+  for index, weed in weeds {
+    if weed.knots.any(at => at.y == 0 or house.is_roof(at)) { continue }
+    props = weeds[..index].filter(other => other.knots.any(at => weed.knots.has(at)))
+    expect props.any(prop => prop.center.x < weed.center.x)
+    expect props.any(prop => prop.center.x > weed.center.x)
+  }
 }
 
 test "dense weeds in a gale still find a place" {
