@@ -31,6 +31,7 @@ pub fn poster(map: Network) -> Text {
     {scenery.doormat(map.doormat)}
     {scenery.cottage()}
     {lines(map)}
+    {interchange_rings(map)}
     </svg>
 
     """
@@ -63,4 +64,14 @@ fn lines(map: Network) -> Html {
   }
 
   "<g fill=\"none\" stroke-width=\"{page.line_width}\" stroke-linecap=\"round\">\n{paths}</g>"
+}
+
+fn interchange_rings(map: Network) -> Html {
+  var rings = List<Html>()
+  for place in map.interchanges {
+    at = page.pixel(place.at)
+    rings.push("<circle class='interchange' cx='{at.x}' cy='{at.y}' r='6.5'/>\n")
+  }
+
+  "<g fill='#fff' stroke='{palette.ink}' stroke-width='2.5'>\n{rings}</g>"
 }

@@ -4,9 +4,16 @@ import ./errands { Errand }
 import ./grid { Point }
 import ./growth { Rules }
 import ./heap { Heap }
+import ./interchanges { Interchange }
 import ./settling
 
-pub data Network { errands: List<Errand>, rules: Rules, heap: Heap, doormat: Point }
+pub data Network {
+  errands: List<Errand>,
+  rules: Rules,
+  heap: Heap,
+  interchanges: List<Interchange>,
+  doormat: Point,
+}
 
 pub fn build(errands: [Errand], rules: Rules) -> Network {
   require not errands.is_empty()
@@ -16,5 +23,5 @@ pub fn build(errands: [Errand], rules: Rules) -> Network {
   pile = settling.pile_up(weeds, rules.wind)
   doormat = pile.weeds[0].knots.filter(at => at.y == 0).min_by(at => at.x)
     else panic("the first weed is on the ground")
-  Network { errands, rules, heap: pile, doormat }
+  Network { errands, rules, heap: pile, interchanges: interchanges.find(pile.weeds), doormat }
 }
