@@ -159,7 +159,8 @@ fn Site.touches(self, weed: Weed) -> List<Touch> {
 }
 
 // A weed is steady on the ground, or in the hollow between a weed on its right and either a weed or
-// the roof on its left. Anywhere else, it would roll off.
+// the roof on its left. Anywhere else, it would roll off. A hollow won't do for the second weed,
+// since the heap needs a base.
 fn Site.is_balanced(self, weed: Weed, touches: [Touch]) -> Bool {
   var is_blocked = false, is_propped = false
   for touch in touches {
@@ -174,18 +175,15 @@ fn Site.is_balanced(self, weed: Weed, touches: [Touch]) -> Bool {
     }
   }
 
-  is_blocked and is_propped
+  is_blocked and is_propped and @heap.weeds.size >= 2
 }
 
-// The first weed sits on the doormat and leans on the door, and the second rolls up behind it, so
-// that the heap has a base. Each weed after the first touches an earlier one. The first four have
-// to form a chain from the door, so that the beetle can make three changes.
+// The first weed sits on the doormat and leans on the door, and each other touches an earlier one.
+// The first four have to form a chain from the door, so that the beetle can make three changes.
 fn Site.joins_heap(self, weed: Weed, touches: [Touch]) -> Bool {
   touched = touches.filter_map(touch => if touch.support is :weed(index) { index } else { none })
-  is_grounded = touches.any(touch => touch.support is :ground)
   match @heap.weeds.size {
-    0 => weed.knots.any(at => house.is_door(at)) and is_grounded
-    1 => touched.has(0) and is_grounded
+    0 => weed.knots.any(at => house.is_door(at)) and weed.knots.any(at => at.y == 0)
     2 => touched.has(1)
     3 => touched.has(2) or (touched.has(1) and @heap.weeds[2].knots.any(at => @owners[at] == 0))
     else => not touched.is_empty()

@@ -41,3 +41,9 @@ test "a weed that's off the ground isn't perched on a single weed" {
 test "dense weeds in a gale still find a place" {
   expect heap_of(4, Rules { forking: 10, curl: 2, wind: 10, seed: 4 }).weeds.size == 4
 }
+
+test "a second weed that can't meet the first cleanly on the ground still finds a place" {
+  rules =
+    each(Rules { forking: 8, curl: 3, wind: 0 }, Rules { forking: 8, curl: 0, wind: 0, seed: 8 })
+  expect heap_of(2, rules).weeds.size == 2
+}
