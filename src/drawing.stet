@@ -27,10 +27,12 @@ pub fn poster(map: Network) -> Text {
     <title>All Lines from the Doormat</title>
     <rect x="{sheet.left}" y="{sheet.top}" width="{width}" height="{height}" fill="{palette.paper}"/>
     {title(sheet)}
+    {journey_glow(map)}
     {scenery.ground(sheet)}
     {scenery.doormat(map.doormat)}
     {scenery.cottage()}
     {lines(map)}
+    {footprints(map)}
     {interchange_rings(map)}
     </svg>
 
@@ -74,4 +76,24 @@ fn interchange_rings(map: Network) -> Html {
   }
 
   "<g fill='#fff' stroke='{palette.ink}' stroke-width='2.5'>\n{rings}</g>"
+}
+
+// The journey is marked twice: by a highlighter under the lines, and by footprints along them.
+fn journey_glow(map: Network) -> Html {
+  data = map.journey.legs.map(leg => page.rounded_path(leg.points)).join("")
+  """
+    <path d="{data}" fill="none" stroke="{palette.highlight}" stroke-width="18" stroke-linecap="round" stroke-linejoin="round"/>
+    """
+}
+
+fn footprints(map: Network) -> Html {
+  var legs = List<Html>()
+  for leg in map.journey.legs {
+    legs.push("<path class='leg' d='{page.rounded_path(leg.points)}'/>\n")
+  }
+
+  """
+    <g fill="none" stroke="#fff" stroke-width="2.6" stroke-linecap="round" stroke-dasharray="0.1 7">
+    {legs}</g>
+    """
 }

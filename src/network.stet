@@ -5,6 +5,8 @@ import ./grid { Point }
 import ./growth { Rules }
 import ./heap { Heap }
 import ./interchanges { Interchange }
+import ./journey { Journey }
+import ./planner
 import ./settling
 
 pub data Network {
@@ -13,15 +15,20 @@ pub data Network {
   heap: Heap,
   interchanges: List<Interchange>,
   doormat: Point,
+  journey: Journey,
 }
 
 pub fn build(errands: [Errand], rules: Rules) -> Network {
   require not errands.is_empty()
   claim result.heap.weeds.size == errands.size
+  claim result.interchanges == interchanges.find(result.heap.weeds)
+  claim result.journey.is_traceable(result.doormat, result.heap.weeds, result.interchanges)
 
   weeds = errands.map(errand => growth.grow(errand.words, rules))
   pile = settling.pile_up(weeds, rules.wind)
   doormat = pile.weeds[0].knots.filter(at => at.y == 0).min_by(at => at.x)
     else panic("the first weed is on the ground")
-  Network { errands, rules, heap: pile, interchanges: interchanges.find(pile.weeds), doormat }
+  places = interchanges.find(pile.weeds)
+  way_out = planner.plan(pile.weeds, places, doormat)
+  Network { errands, rules, heap: pile, interchanges: places, doormat, journey: way_out }
 }

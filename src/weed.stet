@@ -6,6 +6,10 @@ import ./grid { Point }
 // parent, and every other knot is one step from an earlier one.
 pub data Weed { center: Point, radius: Int, knots: List<Point>, parents: List<Size> }
 
+pub fn Weed.knot_at(self, at: Point) -> Size {
+  @knots.find(at) else panic("the point is on this weed")
+}
+
 // Returns the knots on the only way from one knot to another, including both.
 pub fn Weed.route(self, from: Size, to: Size) -> List<Size> {
   var up = List<Size>(), down = List<Size>(), start = from, end = to
