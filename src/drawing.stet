@@ -2,16 +2,18 @@
 
 import markup
 import ./network { Network }
-import ./page { Box }
+import ./page { Box, Pixel }
 import ./palette
 import ./scenery
+import ./stations { Signs, Station }
 
 const margin = 70
 const title_height = 110
 const narrowest_sheet = 1400
 
 pub fn poster(map: Network) -> Text {
-  content = extent(map)
+  signs = stations.sign(map)
+  content = extent(map, signs)
   left = content.left - margin
   sheet = Box {
     left,
@@ -33,19 +35,24 @@ pub fn poster(map: Network) -> Text {
     {scenery.cottage()}
     {lines(map)}
     {footprints(map)}
+    {leaders(signs)}
     {interchange_rings(map)}
+    {signs.stations.map(station => mark(station))}
+    <g id="names">
+    {signs.board.labels.map(label => label.block.drawn_in(label.box, label.align))}</g>
     </svg>
 
     """
   svg.xml()
 }
 
-fn extent(map: Network) -> Box {
+fn extent(map: Network, signs: Signs) -> Box {
   var box = scenery.house_box
   for weed in map.heap.weeds {
     for at in weed.knots { box = box.joined(page.pixel(at).square(page.line_width)) }
   }
 
+  for label in signs.board.labels { box = box.joined(label.box) }
   box
 }
 
@@ -96,4 +103,45 @@ fn footprints(map: Network) -> Html {
     <g fill="none" stroke="#fff" stroke-width="2.6" stroke-linecap="round" stroke-dasharray="0.1 7">
     {legs}</g>
     """
+}
+
+fn leaders(signs: Signs) -> Html {
+  var data = ""
+  for station in signs.stations {
+    end = station.leader else continue
+    start = page.pixel(station.at)
+    data.add("M{start.x} {start.y}L{end.x} {end.y}")
+  }
+
+  "<path d='{data}' stroke='{palette.ink}' stroke-width='1.2'/>"
+}
+
+fn mark(station: Station) -> Html {
+  at = page.pixel(station.at)
+  match station.kind {
+    :interchange => ""  // It has its ring already, whether or not there was room to name it.
+    :stop(line, side) => tick(line, at, at.toward(side, stations.tick_length))
+    :terminus(line, along) => {
+      tick(line, at.toward(along.turned(2), 8), at.toward(along.turned(-2), 8))
+    }
+    :change(number) => badge(at, number)
+    :journey_end => journey_end(at)
+  }
+}
+
+fn tick(line: Size, from: Pixel, to: Pixel) -> Html {
+  "<path d='M{from.x} {from.y}L{to.x} {to.y}' stroke='{palette.line_color(line)}' stroke-width='5.5'/>\n"
+}
+
+fn badge(at: Pixel, number: Int) -> Html {
+  """
+    <circle class="change" cx="{at.x}" cy="{at.y}" r="10" fill="{palette.highlight}" stroke="{palette.ink}" stroke-width="2.5"/>
+    <text x="{at.x}" y="{at.y + 5}" font-size="13" font-weight="bold" text-anchor="middle">{number}</text>
+
+    """
+}
+
+// A diamond, so that it isn't taken for an interchange.
+fn journey_end(at: Pixel) -> Html {
+  "<path class='end' d='M{at.x} {at.y}m0-11l11 11-11 11-11-11z' stroke='#fff' stroke-width='1.5'/>\n"
 }

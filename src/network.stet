@@ -6,11 +6,12 @@ import ./growth { Rules }
 import ./heap { Heap }
 import ./interchanges { Interchange }
 import ./journey { Journey }
+import ./names
 import ./planner
 import ./settling
 
 pub data Network {
-  errands: List<Errand>,
+  line_names: List<Text>,
   rules: Rules,
   heap: Heap,
   interchanges: List<Interchange>,
@@ -30,5 +31,12 @@ pub fn build(errands: [Errand], rules: Rules) -> Network {
     else panic("the first weed is on the ground")
   places = interchanges.find(pile.weeds)
   way_out = planner.plan(pile.weeds, places, doormat)
-  Network { errands, rules, heap: pile, interchanges: places, doormat, journey: way_out }
+  Network {
+    line_names: names.lines(errands.map(errand => errand.place)),
+    rules,
+    heap: pile,
+    interchanges: places,
+    doormat,
+    journey: way_out,
+  }
 }

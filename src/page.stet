@@ -57,3 +57,11 @@ pub fn Box.joined(self, other: Box) -> Box {
     bottom: max(@bottom, other.bottom),
   }
 }
+
+// Whether two boxes of text would overlap, or be so close that they'd read as one.
+pub fn Box.is_near(self, other: Box) -> Bool {
+  @left < other.right + 8
+    and other.left < @right + 8
+    and @top < other.bottom + 5
+    and other.top < @bottom + 5
+}

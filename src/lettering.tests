@@ -1,0 +1,16 @@
+const plain = Style { size: 10 }
+
+expect plain.width("Mill") == 15
+expect plain.width("Café") == plain.width("Cafe")
+expect plain.width("郵便局") == 30
+expect plain.settings("Post Office Eventually").map(block => block.rows.size) == [1, 2, 3]
+expect plain.wrapped("Bank If Dry", 35).rows == ["Bank", "If Dry"]
+
+test "every setting has room for each row" (name: Text) {
+  for block in plain.settings(name) { expect block.rows.all(row => plain.width(row) < block.width) }
+}
+
+test "a name can't add markup" {
+  drawn = plain.wrapped("<b>&", 100).drawn_in(Box { left: 0, top: 0, right: 9, bottom: 9 }, :left)
+  expect drawn.xml().contains(">&lt;b&gt;&amp;<")
+}

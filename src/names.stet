@@ -1,0 +1,60 @@
+// What the stations are called.
+
+pub const doormat = "Doormat"
+pub const open_air = "Open Air"
+
+const excuses: List<Text> = [
+  "After Lunch", "Next Week", "In Theory", "Someday", "Perhaps", "Parkway", "By Friday", "If Dry",
+  "Later On", "In Spring", "(Closed)", "Or Not", "Presently",
+]
+
+const distractions: List<Text> = [
+  "Dither", "Kettle", "Biscuit", "Slipper", "Sofa", "Dawdle", "Teapot", "Blanket", "Potter",
+  "Drizzle", "Crumpet", "Cushion", "Linger", "Snooze", "Toast", "Mull", "Cardigan", "Yawn", "Cocoa",
+]
+
+const crossings: List<Text> = ["Cross", "Circus", "Green", "Corner", "Park", "Junction", "End"]
+
+// Every line stops at its errand, then at Tomorrow and Eventually, and then at its own excuses.
+pub fn stop(place: Str, line: Size, number: Size) -> Text {
+  match number {
+    0 => place
+    1 => "{place} Tomorrow"
+    2 => "{place} Eventually"
+    else => "{place} {excuses[(line * 3 + number - 3) % excuses.size]}"
+  }
+}
+
+// The two lists' sizes have no common factor, so every pair is used before one comes up again.
+pub fn interchange(number: Size) -> Text {
+  "{distractions[number % distractions.size]} {crossings[number % crossings.size]}"
+}
+
+// Returns the name, or the first variation on it that isn't taken.
+pub fn unused(name: Str, is_taken: fn(Str) -> Bool) -> Text {
+  if not is_taken(name) { return name }
+  if not is_taken("{name} Again") { return "{name} Again" }
+  var number = 3
+  while is_taken("{name} {number}") { number += 1 }
+  "{name} {number}"
+}
+
+// Gives each line a different name, which isn't that of either end of the journey.
+pub fn lines(places: [Text]) -> List<Text> {
+  var taken = Set<Text>(), found = List<Text>()
+  taken.add(doormat)
+  taken.add(open_air)
+  for place in places {
+    name = unused(place, wanted => taken.has(wanted))
+    taken.add(name)
+    found.push(name)
+  }
+
+  found
+}
+
+expect lines(["Bank", "Bank", "Bank", "Doormat"])
+  == ["Bank", "Bank Again", "Bank 3", "Doormat Again"]
+
+expect stop("Post Office", 0, 2) == "Post Office Eventually"
+expect Set.of(List.filled_by(133, number => interchange(number))).size == 133
