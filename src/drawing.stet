@@ -1,6 +1,8 @@
 // Draws a network as an SVG poster.
 
 import markup
+import ./directions { Card }
+import ./marks
 import ./network { Network }
 import ./page { Box, Pixel }
 import ./palette
@@ -9,17 +11,19 @@ import ./stations { Signs, Station }
 
 const margin = 70
 const title_height = 110
+const panels_top = 80  // Far enough under the ground to leave room for the doormat's name.
 const narrowest_sheet = 1400
 
 pub fn poster(map: Network) -> Text {
   signs = stations.sign(map)
   content = extent(map, signs)
+  card = Card(map, signs)
   left = content.left - margin
   sheet = Box {
     left,
     top: content.top - title_height - margin,
     right: max(content.right + margin, left + narrowest_sheet),
-    bottom: margin,
+    bottom: panels_top + card.height() + margin,
   }
 
   width = sheet.right - sheet.left
@@ -40,6 +44,7 @@ pub fn poster(map: Network) -> Text {
     {signs.stations.map(station => mark(station))}
     <g id="names">
     {signs.board.labels.map(label => label.block.drawn_in(label.box, label.align))}</g>
+    {card.drawn_at(Pixel { x: sheet.right - margin - card.width(), y: panels_top })}
     </svg>
 
     """
@@ -120,28 +125,11 @@ fn mark(station: Station) -> Html {
   at = page.pixel(station.at)
   match station.kind {
     :interchange => ""  // It has its ring already, whether or not there was room to name it.
-    :stop(line, side) => tick(line, at, at.toward(side, stations.tick_length))
+    :stop(line, side) => marks.bar(line, at, at.toward(side, stations.tick_length))
     :terminus(line, along) => {
-      tick(line, at.toward(along.turned(2), 8), at.toward(along.turned(-2), 8))
+      marks.bar(line, at.toward(along.turned(2), 8), at.toward(along.turned(-2), 8))
     }
-    :change(number) => badge(at, number)
-    :journey_end => journey_end(at)
+    :change(number) => marks.badge(at, number)
+    :journey_end => marks.journey_end(at)
   }
-}
-
-fn tick(line: Size, from: Pixel, to: Pixel) -> Html {
-  "<path d='M{from.x} {from.y}L{to.x} {to.y}' stroke='{palette.line_color(line)}' stroke-width='5.5'/>\n"
-}
-
-fn badge(at: Pixel, number: Int) -> Html {
-  """
-    <circle class="change" cx="{at.x}" cy="{at.y}" r="10" fill="{palette.highlight}" stroke="{palette.ink}" stroke-width="2.5"/>
-    <text x="{at.x}" y="{at.y + 5}" font-size="13" font-weight="bold" text-anchor="middle">{number}</text>
-
-    """
-}
-
-// A diamond, so that it isn't taken for an interchange.
-fn journey_end(at: Pixel) -> Html {
-  "<path class='end' d='M{at.x} {at.y}m0-11l11 11-11 11-11-11z' stroke='#fff' stroke-width='1.5'/>\n"
 }

@@ -3,7 +3,7 @@
 
 import markup
 import unicode
-import ./page { Box }
+import ./page { Box, Pixel }
 
 pub data Style { size: Int, is_bold: Bool = false }
 
@@ -94,4 +94,8 @@ pub fn Block.drawn_in(self, box: Box, align: Align) -> Html {
     <svg x="{box.left}" y="{box.top}" width="{box.right - box.left}" height="{box.bottom - box.top}" font-size="{@style.size}" font-weight="{weight}">{rows}</svg>
 
     """
+}
+
+pub fn Block.drawn_at(self, top_left: Pixel) -> Html {
+  @drawn_in(top_left.box(@width, @height), :left)
 }

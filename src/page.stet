@@ -65,3 +65,7 @@ pub fn Box.is_near(self, other: Box) -> Bool {
     and @top < other.bottom + 5
     and other.top < @bottom + 5
 }
+
+pub fn Pixel.box(self, width: Int, height: Int) -> Box {
+  Box { left: @x, top: @y, right: @x + width, bottom: @y + height }
+}

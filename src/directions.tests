@@ -1,0 +1,25 @@
+import ./growth { Rules }
+import ./samples { Count, network_of }
+
+test "each step names the station where its leg starts, and the line that it's on" (count: Count) {
+  map = network_of(count, Rules {})
+  signs = stations.sign(map)
+  said = steps(map, signs)
+  expect said.size == map.journey.legs.size + 1
+  expect said[0] == "From Doormat, take the Shop 0 line."
+  for index in 1..map.journey.legs.size {
+    station = signs.stations.first_where(each => each.kind == :change(index)) else panic("no badge")
+    leg = map.journey.legs[index]
+    expect station.at == leg.start()
+    expect said[index] == "At {station.name}, change to the Shop {leg.line} line."
+  }
+
+  expect said[said.size - 1].starts_with("Alight at Open Air.")
+}
+
+test "the card says how many changes there are" {
+  (count, words) =
+    each((1, "no changes"), (2, "one change"), (3, "two changes"), (6, "three changes"))
+  map = network_of(count, Rules {})
+  expect Card(map, stations.sign(map)).summary == "Doormat to Open Air, with {words}"
+}
