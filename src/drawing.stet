@@ -4,6 +4,7 @@ import markup
 import ./directions { Card }
 import ./marks
 import ./network { Network }
+import ./notices { Key }
 import ./page { Box, Pixel }
 import ./palette
 import ./scenery
@@ -12,18 +13,21 @@ import ./stations { Signs, Station }
 const margin = 70
 const title_height = 110
 const panels_top = 80  // Far enough under the ground to leave room for the doormat's name.
-const narrowest_sheet = 1400
+const narrowest_key = 560
 
 pub fn poster(map: Network) -> Text {
   signs = stations.sign(map)
   content = extent(map, signs)
   card = Card(map, signs)
   left = content.left - margin
+  right = max(content.right + margin, left + card.width() + narrowest_key + 3 * margin)
+  card_left = right - margin - card.width()
+  key = Key(map, card_left - content.left - margin / 2)
   sheet = Box {
     left,
     top: content.top - title_height - margin,
-    right: max(content.right + margin, left + narrowest_sheet),
-    bottom: panels_top + card.height() + margin,
+    right,
+    bottom: panels_top + max(card.height(), key.height()) + margin,
   }
 
   width = sheet.right - sheet.left
@@ -44,7 +48,8 @@ pub fn poster(map: Network) -> Text {
     {signs.stations.map(station => mark(station))}
     <g id="names">
     {signs.board.labels.map(label => label.block.drawn_in(label.box, label.align))}</g>
-    {card.drawn_at(Pixel { x: sheet.right - margin - card.width(), y: panels_top })}
+    {key.drawn_at(Pixel { x: content.left, y: panels_top })}
+    {card.drawn_at(Pixel { x: card_left, y: panels_top })}
     </svg>
 
     """

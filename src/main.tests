@@ -38,3 +38,12 @@ test "mistakes are refused" with scenarios {
     expect too_windy.exit_code == 2 and too_windy.stderr.contains("0 to 10")
   })
 }
+
+test "the key lists each line, and tells the weather" with scenarios {
+  with_tool(() => {
+    svg = run_command("--wind 10", input: "go to the post office\nbank\nbank\n").stdout
+    for text in [">Post Office line<", ">Bank line<", ">Bank Again line<", "blowing a gale"] {
+      expect svg.contains(text)
+    }
+  })
+}

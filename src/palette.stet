@@ -1,6 +1,6 @@
 pub const paper = "#fbf8f0"
 pub const ink = "#28324b"
-pub const faint_ink = "#6c7285"
+pub const faint_ink = "#5f6578"
 pub const highlight = "#ffe985"
 pub const earth = "#efe8d8"
 
