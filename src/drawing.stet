@@ -37,6 +37,7 @@ pub fn poster(map: Network) -> Text {
     <title>All Lines from the Doormat</title>
     <rect x="{sheet.left}" y="{sheet.top}" width="{width}" height="{height}" fill="{palette.paper}"/>
     {title(sheet)}
+    {scenery.sky(Pixel { x: right - margin - 46, y: sheet.top + margin + 26 }, map.rules.wind)}
     {journey_glow(map)}
     {scenery.ground(sheet)}
     {scenery.doormat(map.doormat)}

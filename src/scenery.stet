@@ -2,8 +2,9 @@
 
 import markup
 import ./grid { Point }
+import ./growth { Dial }
 import ./house
-import ./page { Box, cell }
+import ./page { Box, Pixel, cell }
 import ./palette
 
 // Surfaces are set back by half a line's width, so that a twig lies on them and not in them.
@@ -24,6 +25,22 @@ pub fn ground(sheet: Box) -> Html {
     """
 }
 
+// A lovely day to have gone out in. The sun is here, with a gust to its left for every two points
+// of wind. It all fits in the band beside the title.
+pub fn sky(sun: Pixel, wind: Dial) -> Html {
+  var gusts = ""
+  for gust in 0..wind.ceil_div(2) {
+    x = sun.x - 90 - [0, 190, 10, 290, 270][gust]
+    y = sun.y + [4, 28, 58, -14, 68][gust]
+    gusts.add("M{x} {y}h{-70 - 6 * wind}q-6 0-10-4l-6-6q-4-4-4-9t4-9t9-4t9 4l3 3")
+  }
+
+  """
+    <circle cx="{sun.x}" cy="{sun.y}" r="46" fill="#f9e7b0"/>
+    <path d="{gusts}" fill="none" stroke="#d8e2e4" stroke-width="4" stroke-linecap="round"/>
+    """
+}
+
 // The mat runs from the door to a little past this point.
 pub fn doormat(covers: Point) -> Html {
   length = page.pixel(covers).x + 2 * cell
@@ -35,8 +52,8 @@ pub fn doormat(covers: Point) -> Html {
 
 // Somebody is at the window, with a cup of tea.
 pub fn cottage() -> Html {
-  left = house_box.left + 2 * setback
-  eaves = -house.wall_height * cell + setback
+  left = house_box.left + 2 * (setback + 1)
+  eaves = -house.wall_height * cell - setback
   middle = left / 2
   ridge = eaves + middle
   door_top = -house.door_height * cell

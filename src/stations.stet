@@ -13,7 +13,7 @@ import ./network { Network }
 import ./page { Box, Pixel }
 import ./weed { Weed }
 
-pub const tick_length = 9
+pub const tick_length = 10
 
 const stop_style = Style { size: 13 }
 const interchange_style = Style { size: 12 }
