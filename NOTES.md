@@ -13,3 +13,17 @@
    lines at interchanges.
 5. Station names never overlap, and no two stations have the same name.
 6. Twigs only run level, upright or at 45 degrees, and never go through the house or the ground.
+
+## Other rules
+- A line is named after its errand, without openers such as "go to the" or articles, in at most 20
+  characters. Case, spacing and a leading bullet don't change the weed's shape. Blank lines are skipped.
+- A name that's taken becomes "Bank Again", then "Bank 3". A repeated errand gets its own line.
+- Every line stops at its errand, at Tomorrow and at Eventually. Up to four more stops, and the
+  names of interchanges where the beetle doesn't change, only appear where they fit.
+- A name that has to appear, and has no room beside its station, is tied to it by a thin line.
+- The wind blows from the right. A weed settles on the ground or in a hollow, and only perches on
+  one other weed when it has no such place. Every weed can be reached from Doormat.
+- The beetle never takes a line twice, but may take three changes where fewer would do. If a heap
+  ever buried every line that's three changes away, it would take as many as get it to the top.
+- Ticks and bars are stops, rings are interchanges, numbered rings are the beetle's changes, and
+  diamonds are the two ends of its journey.
