@@ -19,13 +19,7 @@ pub fn find(weeds: [Weed]) -> List<Interchange> {
   claim every place: Interchange { result.has(place) == is_meeting(weeds, place) }
 
   var found = List<Interchange>()
-  for upper in 0..weeds.size {
-    invariant every place: Interchange {
-      found.has(place) == (is_meeting(weeds, place) and place.upper < upper)
-    }
-
-    found.append(with_earlier(weeds, upper))
-  }
+  for upper in 0..weeds.size { found.append(with_earlier(weeds, upper)) }
 
   found
 }

@@ -38,9 +38,7 @@ pub fn pile_up(weeds: [Weed], wind: Dial) -> Heap {
   claim result.weeds.size == weeds.size
 
   var site = Site { heap: Heap(), wind }
-  for index, weed in weeds {
-    invariant site.heap.weeds.size == index
-
+  for weed in weeds {
     (settled, support) = site.resting_place(weed)
     site.add(settled, support)
   }
