@@ -34,6 +34,11 @@ pub fn Point.step(self, heading: Heading) -> Point {
   Point { x: @x + heading.dx, y: @y + heading.dy }
 }
 
+// Whether two points are one step apart: level, upright or at 45 degrees.
+pub spec fn is_step(from: Point, to: Point) -> Bool {
+  from != to and -1 <= to.x - from.x <= 1 and -1 <= to.y - from.y <= 1
+}
+
 // Returns the heading of a single step.
 pub fn heading_between(from: Point, to: Point) -> Heading {
   Heading.all.first_where(heading => from.step(heading) == to) else panic("not a single step")

@@ -3,7 +3,7 @@
 
 import fnv
 import random
-import ./grid { Heading, Point, origin }
+import ./grid { Heading, Point }
 import ./weed { Weed }
 
 pub type Dial = Int where 0 <= it <= 10, "must be from 0 to 10"
@@ -37,8 +37,7 @@ pub fn grow(words: Str, rules: Rules) -> Weed {
   var grown = List<Weed>()
   for _ in 0..seedlings {
     root = Point { x: rng.between(-1, 1), y: rng.between(-1, 1) }
-    seedling = Weed { center: origin, radius, knots: [root], parents: [0] }
-    var plant = Plant { weed: seedling, rules, rng: random.new(rng.next()) }
+    var plant = Plant { weed: Weed(root, radius), rules, rng: random.new(rng.next()) }
     plant.grow_boughs()
     plant.grow_twigs()
     plant.tease_strays()
@@ -124,10 +123,7 @@ fn Plant.is_beside_fork(self, knot: Size) -> Bool {
 fn Plant.sprout(edit self, take shoot: Shoot, shortest: Int) {
   size_before = @weed.knots.size
   while @advance(shoot) is some(next) { shoot = next }
-  if @weed.knots.size - size_before < shortest {
-    @weed.knots.truncate(size_before)
-    @weed.parents.truncate(size_before)
-  }
+  if @weed.knots.size - size_before < shortest { @weed.cut_back(size_before) }
 }
 
 fn Plant.shoot(self, knot: Size, heading: Heading, hand: Int, vigor: Int) -> Shoot {
@@ -150,7 +146,7 @@ fn Plant.advance(edit self, take shoot: Shoot) -> Shoot? {
     return none
   }
 
-  shoot.knot = @extend(shoot.knot, shoot.heading)
+  shoot.knot = @weed.extend(shoot.knot, shoot.heading)
   shoot.run += 1
   shoot.vigor -= 1
   shoot
@@ -166,14 +162,8 @@ fn points_outward(at: Point, heading: Heading) -> Bool {
 // Whether one more step straight on would be the shoot's last.
 fn Plant.is_cornered(self, shoot: Shoot) -> Bool {
   var ahead = copy self
-  next = Shoot { ..shoot, knot: ahead.extend(shoot.knot, shoot.heading) }
+  next = Shoot { ..shoot, knot: ahead.weed.extend(shoot.knot, shoot.heading) }
   not [0, shoot.hand].any(turn => ahead.has_room(next, shoot.heading.turned(turn)))
-}
-
-fn Plant.extend(edit self, knot: Size, heading: Heading) -> Size {
-  @weed.knots.push(@weed.knots[knot].step(heading))
-  @weed.parents.push(knot)
-  @weed.knots.size - 1
 }
 
 // The rim is an octagon, which is the nearest that a transit line comes to a circle.

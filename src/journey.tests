@@ -1,15 +1,14 @@
 fn point(x: Int, y: Int) -> Point { Point { x, y } }
 
-fn twig(knots: [Point]) -> Weed {
-  Weed { center: knots[1], radius: 1, knots, parents: [0, 0, 1] }
+fn twig(root: Point, heading: Heading) -> Weed {
+  var weed = Weed(root, 1)
+  for knot in 0..2 { _ = weed.extend(knot, heading) }
+  weed
 }
 
 // A level line, with an upright one that crosses it at (1, 1).
 fn traces(legs: [Leg]) -> Bool {
-  weeds = [
-    twig([point(0, 1), point(1, 1), point(2, 1)]),
-    twig([point(1, 0), point(1, 1), point(1, 2)]),
-  ]
+  weeds = [twig(point(0, 1), :east), twig(point(1, 0), :north)]
   Journey { legs, outlook: :north }.is_traceable(point(0, 1), weeds, interchanges.find(weeds))
 }
 

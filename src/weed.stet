@@ -1,10 +1,40 @@
 // A tumbleweed: a tree of single steps on the lattice.
 
-import ./grid { Point }
+import ./grid { Heading, Point }
 
-// Knots are the lattice points that a weed passes through. Knot 0 is the root, which is its own
-// parent, and every other knot is one step from an earlier one.
-pub data Weed { center: Point, radius: Int, knots: List<Point>, parents: List<Size> }
+// Knots are the lattice points that a weed passes through. A twig joins each to its parent.
+pub type Weed {
+  pub readonly center: Point,
+  pub readonly radius: Int,
+  pub readonly knots: List<Point>,
+  pub readonly parents: List<Size>,
+}
+  // Knot 0 is the root, which is its own parent.
+  claim @parents.size == @knots.size >= 1 and @parents[0] == 0
+  // Every other knot is one step from an earlier one, so a weed is all in one piece.
+  claim every knot in 1..@knots.size {
+    @parents[knot] < knot and grid.is_step(@knots[@parents[knot]], @knots[knot])
+  }
+
+// Returns a weed that's only a root, and whose center is the origin.
+pub fn Weed.new(root: Point, radius: Int) -> Weed {
+  Weed { center: grid.origin, radius, knots: [root], parents: [0] }
+}
+
+// Grows one step from a knot, and returns the new knot.
+pub fn Weed.extend(edit self, knot: Size, heading: Heading) -> Size {
+  @knots.push(@knots[knot].step(heading))
+  @parents.push(knot)
+  @knots.size - 1
+}
+
+// Removes the newest knots, to leave this many.
+pub fn Weed.cut_back(edit self, size: Size) {
+  require size >= 1
+
+  @knots.truncate(size)
+  @parents.truncate(size)
+}
 
 pub fn Weed.knot_at(self, at: Point) -> Size {
   @knots.find(at) else panic("the point is on this weed")
@@ -67,7 +97,8 @@ pub fn Weed.tumbles(self) -> List<Weed> {
 
 pub fn Weed.moved(self, offset: Point) -> Weed { @mapped(at => at.plus(offset)) }
 
-fn Weed.mapped(self, move: fn(Point) -> Point) -> Weed {
+// It's inline so that each caller proves that its own move keeps the steps.
+inline fn Weed.mapped(self, move: fn(Point) -> Point) -> Weed {
   Weed { ..copy self, center: move(@center), knots: @knots.map(at => move(at)) }
 }
 
