@@ -21,9 +21,39 @@ pub fn Journey.open_air(self) -> Point { @last_leg().end() }
 // Returns the points where the beetle changes lines, in order.
 pub fn Journey.changes(self) -> List<Point> { @legs[1..].map(leg => leg.start()) }
 
-// It starts at the doormat, stays on the twigs of the lines that it names, and only changes from
-// one to the next at an interchange between them.
+// The journey starts at the doormat, and each leg starts where the last one ended, at an
+// interchange between their lines.
+pub spec fn can_be_traced(
+  legs: [Leg],
+  doormat: Point,
+  weeds: [Weed],
+  places: [Interchange],
+) -> Bool {
+  legs.size >= 1
+    and legs[0].start() == doormat
+    and every leg in legs { stays_on_line(leg, weeds) }
+    and every index in 1..legs.size { is_change(legs[index - 1], legs[index], places) }
+}
+
+// The leg never jumps, and never leaves the twigs of the line that it names.
+spec fn stays_on_line(leg: Leg, weeds: [Weed]) -> Bool {
+  leg.line < weeds.size and every step in 1..leg.points.size {
+    grid.is_step(leg.points[step - 1], leg.points[step])
+      and weed.has_twig(weeds[leg.line], leg.points[step - 1], leg.points[step])
+  }
+}
+
+spec fn is_change(before: Leg, after: Leg, places: [Interchange]) -> Bool {
+  before.end() == after.start() and any place in places {
+    place.at == after.start()
+      and ((place.lower == before.line and place.upper == after.line)
+        or (place.lower == after.line and place.upper == before.line))
+  }
+}
+
 pub fn Journey.is_traceable(self, doormat: Point, weeds: [Weed], places: [Interchange]) -> Bool {
+  claim if result { can_be_traced(@legs, doormat, weeds, places) }
+
   if @legs[0].start() != doormat { return false }
   for index, leg in @legs {
     if leg.line >= weeds.size { return false }
@@ -40,8 +70,10 @@ pub fn Journey.is_traceable(self, doormat: Point, weeds: [Weed], places: [Interc
   true
 }
 
-fn has_step(weed: Weed, from: Point, to: Point) -> Bool {
-  one = weed.knots.find(from) else return false
-  other = weed.knots.find(to) else return false
-  one != other and (weed.parents[one] == other or weed.parents[other] == one)
+fn has_step(line: Weed, from: Point, to: Point) -> Bool {
+  claim if result { grid.is_step(from, to) and weed.has_twig(line, from, to) }
+
+  one = line.knots.find(from) else return false
+  other = line.knots.find(to) else return false
+  one != other and (line.parents[one] == other or line.parents[other] == one)
 }

@@ -23,7 +23,9 @@ pub fn build(errands: [Errand], rules: Rules) -> Network {
   require not errands.is_empty()
   claim result.heap.weeds.size == errands.size
   claim result.interchanges == interchanges.find(result.heap.weeds)
-  claim result.journey.is_traceable(result.doormat, result.heap.weeds, result.interchanges)
+  claim journey.can_be_traced(
+    result.journey.legs, result.doormat, result.heap.weeds, result.interchanges,
+  )
 
   weeds = errands.map(errand => growth.grow(errand.words, rules))
   pile = settling.pile_up(weeds, rules.wind)

@@ -20,7 +20,7 @@ type Planner {
 
 // The weeds have to be a settled heap, and `places` their interchanges.
 pub fn plan(weeds: [Weed], places: [Interchange], doormat: Point) -> Journey {
-  claim result.is_traceable(doormat, weeds, places)
+  claim journey.can_be_traced(result.legs, doormat, weeds, places)
 
   knots = weeds.flat_map(weed => weed.knots)
   extent = knots.map(at => max(at.x.abs(), at.y)).max() else panic("a heap has knots")

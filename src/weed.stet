@@ -16,6 +16,14 @@ pub type Weed {
     @parents[knot] < knot and grid.is_step(@knots[@parents[knot]], @knots[knot])
   }
 
+// Whether a twig runs straight from one point to the other, in either direction.
+pub spec fn has_twig(weed: Weed, from: Point, to: Point) -> Bool {
+  any knot in 1..weed.knots.size {
+    (weed.knots[knot] == from and weed.knots[weed.parents[knot]] == to)
+      or (weed.knots[knot] == to and weed.knots[weed.parents[knot]] == from)
+  }
+}
+
 // Returns a weed that's only a root, and whose center is the origin.
 pub fn Weed.new(root: Point, radius: Int) -> Weed {
   Weed { center: grid.origin, radius, knots: [root], parents: [0] }
