@@ -16,8 +16,15 @@ pub fn is_roof(at: Point) -> Bool { roof_height(at.x) == at.y }
 
 pub fn is_door(at: Point) -> Bool { at.x == 0 and 0 < at.y <= door_height }
 
+// The height below which a point at x is solid.
+pub spec fn solid_below(x: Int) -> Int {
+  if -width < x < 0 { wall_height + min(-x, x + width) } else { 0 }
+}
+
 // Whether a point is under the ground or inside the house. Their surfaces aren't solid.
 pub fn is_solid(at: Point) -> Bool {
+  claim result == (at.y < solid_below(at.x))
+
   at.y < 0 or (-width < at.x < 0 and roof_height(at.x) is some(roof) and at.y < roof)
 }
 

@@ -6,7 +6,7 @@
 
 import ./grid { Point }
 import ./growth { Dial }
-import ./heap { Heap, Support }
+import ./heap { Heap }
 import ./house
 import ./weed { Weed }
 
@@ -26,10 +26,16 @@ type Site {
   middles: Set<Point> = Set(),
   meetings: Set<Point> = Set(),
 }
+  claim every at, owner in @owners {
+    owner < @heap.weeds.size and @heap.weeds[owner].knots.has(at)
+  }
 
 data Ball { center: Point, radius: Int }
 
 data Landing { tumble: Size, center: Point, cost: Int }
+
+// What bears a weed's weight.
+type Support = ground | roof | weed(Size)
 
 data Touch { at: Point, support: Support }
 
@@ -38,27 +44,33 @@ pub fn pile_up(weeds: [Weed], wind: Dial) -> Heap {
   claim result.weeds.size == weeds.size
 
   var site = Site { heap: Heap(), wind }
-  for weed in weeds {
-    (settled, support) = site.resting_place(weed)
-    site.add(settled, support)
-  }
+  for weed in weeds { site.add(site.resting_place(weed)) }
 
   site.heap
 }
 
-fn Site.add(edit self, take weed: Weed, support: Support) {
+spec fn fits(weed: Weed, earlier: [Weed]) -> Bool {
+  heap.rests(weed, earlier)
+    and heap.joins(weed, earlier)
+    and every at in weed.knots { not house.is_solid(at) }
+}
+
+fn Site.add(edit self, take weed: Weed) {
+  proved require fits(weed, @heap.weeds)
+  claim @heap.weeds.size == old @heap.weeds.size + 1
+
   for at in weed.knots {
     if @owners.has(at) { @meetings.add(at) } else { @owners[at] = @heap.weeds.size }
   }
 
   @balls.push(Ball { center: weed.center, radius: weed.radius })
   @middles.extend(weed.middles())
-
-  // allow(slow-guard): It checks one weed against the one thing that it rests on.
-  @heap.add(weed, support)
+  @heap.add(weed)
 }
 
-fn Site.resting_place(self, weed: Weed) -> (Weed, Support) {
+fn Site.resting_place(self, weed: Weed) -> Weed {
+  claim fits(result, @heap.weeds)
+
   tumbles = weed.tumbles()
   landings = @landings(tumbles)
 
@@ -67,9 +79,9 @@ fn Site.resting_place(self, weed: Weed) -> (Weed, Support) {
     for landing in landings {
       moved = tumbles[landing.tumble].moved(landing.center)
       touches = @touches(moved)
-      foothold = touches.first_where(touch => touch.at.y < moved.center.y) else continue
+      if not touches.any(touch => touch.at.y < moved.center.y) { continue }
       if must_balance and not @is_balanced(moved, touches) { continue }
-      if @joins_heap(moved, touches) and @meets_cleanly(moved) { return (moved, foothold.support) }
+      if @joins_heap(moved, touches) and @meets_cleanly(moved) { return moved }
     }
   }
 
@@ -78,6 +90,10 @@ fn Site.resting_place(self, weed: Weed) -> (Weed, Support) {
 
 // Returns the places that a weed could drop to from above, or roll to along the ground, best first.
 fn Site.landings(self, tumbles: [Weed]) -> List<Landing> {
+  claim every landing in result {
+    landing.tumble < tumbles.size and clears_floor(tumbles[landing.tumble], landing.center)
+  }
+
   radius = tumbles[0].radius
   farthest = @balls.map(ball => ball.center.x).max() else 0
   var found = List<Landing>()
@@ -133,8 +149,14 @@ fn height_on_heap(others: [Ball], x: Int, radius: Int) -> Int {
   height
 }
 
+spec fn clears_floor(weed: Weed, center: Point) -> Bool {
+  every at in weed.knots { center.y + at.y >= house.solid_below(center.x + at.x) }
+}
+
 // How high a weed's center is when it's dropped at x onto the ground or the roof.
 fn height_on_floor(weed: Weed, x: Int) -> Int {
+  claim clears_floor(weed, Point { x, y: result })
+
   var height = 0
   for at in weed.knots {
     // A twig slips down past the eaves, along the front wall.
@@ -145,7 +167,17 @@ fn height_on_floor(weed: Weed, x: Int) -> Int {
   height
 }
 
+spec fn is_real(touch: Touch, weed: Weed, earlier: [Weed]) -> Bool {
+  weed.knots.has(touch.at) and match touch.support {
+    :ground => touch.at.y == 0
+    :roof => house.is_roof(touch.at)
+    :weed(index) => index < earlier.size and earlier[index].knots.has(touch.at)
+  }
+}
+
 fn Site.touches(self, weed: Weed) -> List<Touch> {
+  claim every touch in result { is_real(touch, weed, @heap.weeds) }
+
   var found = List<Touch>()
   for at in weed.knots {
     if at.y == 0 { found.push(Touch { at, support: :ground }) }
@@ -179,6 +211,9 @@ fn Site.is_balanced(self, weed: Weed, touches: [Touch]) -> Bool {
 // The first weed sits on the doormat and leans on the door, and each other touches an earlier one.
 // The first four have to form a chain from the door, so that the beetle can make three changes.
 fn Site.joins_heap(self, weed: Weed, touches: [Touch]) -> Bool {
+  proved require every touch in touches { is_real(touch, weed, @heap.weeds) }
+  claim if result { heap.joins(weed, @heap.weeds) }
+
   touched = touches.filter_map(touch => if touch.support is :weed(index) { index } else { none })
   match @heap.weeds.size {
     0 => weed.knots.any(at => house.is_door(at)) and weed.knots.any(at => at.y == 0)
