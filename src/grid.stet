@@ -48,5 +48,30 @@ pub fn heading_between(from: Point, to: Point) -> Heading {
 // other, or are the two diagonals of one square.
 pub fn doubled_middle(from: Point, to: Point) -> Point { from.plus(to) }
 
+// Cuts the way from one coordinate to another into equal parts, and goes along some of them. The
+// result is multiplied by `parts`, which keeps it whole.
+pub spec fn along(from: Int, to: Int, gone: Int, parts: Int) -> Int {
+  from * parts + (to - from) * gone
+}
+
+// However finely the steps a-b and c-d are cut, any point that they share is an end of both.
+pub spec fn only_meet_at_ends(a: Point, b: Point, c: Point, d: Point) -> Bool {
+  every parts: Int, one: Int, other: Int {
+    if 0 <= one <= parts
+        and 0 <= other <= parts
+        and along(a.x, b.x, one, parts) == along(c.x, d.x, other, parts)
+        and along(a.y, b.y, one, parts) == along(c.y, d.y, other, parts) {
+      (one == 0 or one == parts) and (other == 0 or other == parts)
+    }
+  }
+}
+
+// Comparing middles is enough to find every meeting between lattice points.
+pub proof fn middles_tell_all(a: Point, b: Point, c: Point, d: Point) {
+  require is_step(a, b), is_step(c, d)
+  require a.x + b.x != c.x + d.x or a.y + b.y != c.y + d.y
+  claim only_meet_at_ends(a, b, c, d)
+}
+
 expect Heading.east.turned(-1) == :south_east
 expect heading_between(origin, Point { x: -1, y: 1 }) == :north_west

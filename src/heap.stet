@@ -8,13 +8,17 @@ pub type Heap { pub readonly weeds: List<Weed> = [] }
   claim every index in 0..@weeds.size { rests(@weeds[index], @weeds[..index]) }
   // The heap is all in one piece, and it blocks the door.
   claim every index in 0..@weeds.size { joins(@weeds[index], @weeds[..index]) }
+  // Two weeds only touch at lattice points, which is where interchanges are looked for.
+  claim every index in 0..@weeds.size {
+    every other in @weeds[..index] { weed.only_meet_at_knots(@weeds[index], other) }
+  }
   // No twig goes into the ground or the house.
   claim every weed in @weeds {
     every at in weed.knots { not house.is_solid(at) }
   }
 
 // Somewhere below its center, the weed touches the ground, the roof or an earlier weed.
-pub spec fn rests(weed: Weed, earlier: [Weed]) -> Bool {
+spec fn rests(weed: Weed, earlier: [Weed]) -> Bool {
   any at in weed.knots {
     at.y < weed.center.y
       and (at.y == 0 or house.is_roof(at) or any other in earlier { other.knots.has(at) })
@@ -32,12 +36,19 @@ pub spec fn joins(weed: Weed, earlier: [Weed]) -> Bool {
   }
 }
 
+// Whether a heap of the earlier weeds would keep its rules with this one added.
+pub spec fn fits(settled: Weed, earlier: [Weed]) -> Bool {
+  rests(settled, earlier)
+    and joins(settled, earlier)
+    and every other in earlier { weed.only_meet_at_knots(settled, other) }
+    and every at in settled.knots { not house.is_solid(at) }
+}
+
 pub fn Heap.new() -> Heap { Heap {} }
 
-pub fn Heap.add(edit self, take weed: Weed) {
-  proved require rests(weed, @weeds), joins(weed, @weeds)
-  proved require every at in weed.knots { not house.is_solid(at) }
-  claim @weeds == old @weeds + [old weed]
+pub fn Heap.add(edit self, take settled: Weed) {
+  proved require fits(settled, @weeds)
+  claim @weeds == old @weeds + [old settled]
 
-  @weeds.push(weed)
+  @weeds.push(settled)
 }

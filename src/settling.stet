@@ -29,6 +29,7 @@ type Site {
   claim every at, owner in @owners {
     owner < @heap.weeds.size and @heap.weeds[owner].knots.has(at)
   }
+  claim every settled in @heap.weeds { weed.has_every_middle(settled, @middles) }
 
 data Ball { center: Point, radius: Int }
 
@@ -49,14 +50,8 @@ pub fn pile_up(weeds: [Weed], wind: Dial) -> Heap {
   site.heap
 }
 
-spec fn fits(weed: Weed, earlier: [Weed]) -> Bool {
-  heap.rests(weed, earlier)
-    and heap.joins(weed, earlier)
-    and every at in weed.knots { not house.is_solid(at) }
-}
-
 fn Site.add(edit self, take weed: Weed) {
-  proved require fits(weed, @heap.weeds)
+  proved require heap.fits(weed, @heap.weeds)
   claim @heap.weeds.size == old @heap.weeds.size + 1
 
   for at in weed.knots {
@@ -69,7 +64,7 @@ fn Site.add(edit self, take weed: Weed) {
 }
 
 fn Site.resting_place(self, weed: Weed) -> Weed {
-  claim fits(result, @heap.weeds)
+  claim heap.fits(result, @heap.weeds)
 
   tumbles = weed.tumbles()
   landings = @landings(tumbles)
@@ -225,7 +220,7 @@ fn Site.joins_heap(self, weed: Weed, touches: [Touch]) -> Bool {
 
 // Twigs may only meet at lattice points, two weeds at a time, with room to draw each interchange.
 fn Site.meets_cleanly(self, weed: Weed) -> Bool {
-  if weed.middles().any(middle => @middles.has(middle)) { return false }
+  if @crosses_a_twig(weed) { return false }
   meetings = weed.knots.filter(at => @owners.has(at))
   meetings.all(at => {
     is_crowded = grid.Heading.all.any(heading => {
@@ -234,4 +229,15 @@ fn Site.meets_cleanly(self, weed: Weed) -> Bool {
 
     at.y > 0 and not @meetings.has(at) and not is_crowded
   })
+}
+
+fn Site.crosses_a_twig(self, moved: Weed) -> Bool {
+  claim result or every other in @heap.weeds { weed.only_meet_at_knots(moved, other) }
+
+  if moved.middles().any(middle => @middles.has(middle)) { return true }
+  prove every other in @heap.weeds { weed.only_meet_at_knots(moved, other) } by {
+    weed.middles_keep_apart(moved, other, @middles)
+  }
+
+  false
 }

@@ -16,11 +16,26 @@ pub type Weed {
     @parents[knot] < knot and grid.is_step(@knots[@parents[knot]], @knots[knot])
   }
 
+// Where the step that ends at a knot begins.
+spec fn stem(weed: Weed, knot: Size) -> Point { weed.knots[weed.parents[knot]] }
+
 // Whether a twig runs straight from one point to the other, in either direction.
 pub spec fn has_twig(weed: Weed, from: Point, to: Point) -> Bool {
   any knot in 1..weed.knots.size {
-    (weed.knots[knot] == from and weed.knots[weed.parents[knot]] == to)
-      or (weed.knots[knot] == to and weed.knots[weed.parents[knot]] == from)
+    (weed.knots[knot] == from and stem(weed, knot) == to)
+      or (weed.knots[knot] == to and stem(weed, knot) == from)
+  }
+}
+
+// No twig of one weed crosses or runs along a twig of the other between lattice points.
+pub spec fn only_meet_at_knots(one: Weed, other: Weed) -> Bool {
+  every ours in 1..one.knots.size, theirs in 1..other.knots.size {
+    grid.only_meet_at_ends(
+      stem(one, ours),
+      one.knots[ours],
+      stem(other, theirs),
+      other.knots[theirs],
+    )
   }
 }
 
@@ -110,12 +125,50 @@ inline fn Weed.mapped(self, move: fn(Point) -> Point) -> Weed {
   Weed { ..copy self, center: move(@center), knots: @knots.map(at => move(at)) }
 }
 
+// Whether this is the doubled middle of the step from a knot to its parent.
+pub spec fn is_middle(weed: Weed, knot: Size, middle: Point) -> Bool {
+  middle.x == weed.knots[knot].x + stem(weed, knot).x
+    and middle.y == weed.knots[knot].y + stem(weed, knot).y
+}
+
 // Returns the doubled middle of each step.
 pub fn Weed.middles(self) -> List<Point> {
+  claim result.size == @knots.size - 1
+  claim every knot in 1..@knots.size { is_middle(self, knot, result[knot - 1]) }
+
   var found = List<Point>()
   for knot in 1..@knots.size {
     found.push(grid.doubled_middle(@knots[knot], @knots[@parents[knot]]))
   }
 
   found
+}
+
+pub spec fn has_every_middle(weed: Weed, middles: Set<Point>) -> Bool {
+  every knot in 1..weed.knots.size {
+    any middle in middles { is_middle(weed, knot, middle) }
+  }
+}
+
+// Two weeds only meet at knots if a set has all the middles of one, and none of the other's.
+pub proof fn middles_keep_apart(one: Weed, other: Weed, middles: Set<Point>) {
+  require has_every_middle(other, middles)
+  require every knot in 1..one.knots.size, middle in middles { not is_middle(one, knot, middle) }
+  claim only_meet_at_knots(one, other)
+
+  prove every ours in 1..one.knots.size, theirs in 1..other.knots.size {
+    grid.only_meet_at_ends(
+      stem(one, ours),
+      one.knots[ours],
+      stem(other, theirs),
+      other.knots[theirs],
+    )
+  } by {
+    grid.middles_tell_all(
+      stem(one, ours),
+      one.knots[ours],
+      stem(other, theirs),
+      other.knots[theirs],
+    )
+  }
 }
