@@ -13,8 +13,10 @@ pub type Heap { pub readonly weeds: List<Weed> = [] }
     every other in @weeds[..index] { weed.only_meet_at_knots(@weeds[index], other) }
   }
   // No twig goes into the ground or the house.
-  claim every weed in @weeds {
-    every at in weed.knots { not house.is_solid(at) }
+  claim every settled in @weeds {
+    every at in settled.knots { not house.is_solid(at) } and every knot in 1..settled.knots.size {
+      house.stays_outside(weed.stem(settled, knot), settled.knots[knot])
+    }
   }
 
 // Somewhere below its center, the weed touches the ground, the roof or an earlier weed.
@@ -49,6 +51,12 @@ pub fn Heap.new() -> Heap { Heap {} }
 pub fn Heap.add(edit self, take settled: Weed) {
   proved require fits(settled, @weeds)
   claim @weeds == old @weeds + [old settled]
+
+  prove every knot in 1..settled.knots.size {
+    house.stays_outside(weed.stem(settled, knot), settled.knots[knot])
+  } by {
+    house.ends_tell_all(weed.stem(settled, knot), settled.knots[knot])
+  }
 
   @weeds.push(settled)
 }

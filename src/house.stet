@@ -28,6 +28,29 @@ pub fn is_solid(at: Point) -> Bool {
   at.y < 0 or (-width < at.x < 0 and roof_height(at.x) is some(roof) and at.y < roof)
 }
 
+// However finely a step is cut, no point of it is under the ground or inside the house.
+pub spec fn stays_outside(from: Point, to: Point) -> Bool {
+  every parts: Int, gone: Int {
+    if 0 <= gone <= parts {
+      not is_solid_at_scale(
+        grid.along(from.x, to.x, gone, parts),
+        grid.along(from.y, to.y, gone, parts),
+        parts,
+      )
+    }
+  }
+}
+
+spec fn is_solid_at_scale(x: Int, y: Int, scale: Int) -> Bool {
+  y < 0 or (-width * scale < x < 0 and y < wall_height * scale + min(-x, x + width * scale))
+}
+
+// A step can't cut a corner off the house, so it's enough to look at its ends.
+pub proof fn ends_tell_all(from: Point, to: Point) {
+  require grid.is_step(from, to), not is_solid(from), not is_solid(to)
+  claim stays_outside(from, to)
+}
+
 expect is_roof(Point { x: -7, y: 20 }) and is_roof(Point { x: 0, y: 13 })
 expect is_solid(Point { x: -7, y: 19 }) and is_solid(Point { x: 5, y: -1 })
 expect not is_solid(Point { x: -7, y: 20 }) and not is_solid(Point { x: 0, y: 0 })

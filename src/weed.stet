@@ -17,7 +17,7 @@ pub type Weed {
   }
 
 // Where the step that ends at a knot begins.
-spec fn stem(weed: Weed, knot: Size) -> Point { weed.knots[weed.parents[knot]] }
+pub spec fn stem(weed: Weed, knot: Size) -> Point { weed.knots[weed.parents[knot]] }
 
 // Whether a twig runs straight from one point to the other, in either direction.
 pub spec fn has_twig(weed: Weed, from: Point, to: Point) -> Bool {
