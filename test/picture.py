@@ -1,7 +1,9 @@
 #!/usr/bin/env python3
 """Runs the built program, and checks the rules in NOTES.md against the SVG alone."""
 
+import collections
 import itertools
+import math
 import os
 import re
 import subprocess
@@ -13,6 +15,12 @@ EVERYDAY = ["go to the post office", "call the dentist", "bank", "return library
             "bottle bank", "dry cleaning", "vet", "pay the gas bill", "haircut", "mow the lawn"]
 AWKWARD = ["<svg onload='x'> & \"co\"", "bank", "bank", "Doormat", "open air", "W" * 500, "郵便局",
            "a\x01b\ufffe", "e" + "\u0301" * 40, "مكتب البريد", "\u200d", "👨‍👩‍👧‍👦" * 30, "]]>"]
+
+CROSSING = r"\w+ (Cross|Circus|Green|Corner|Park|Junction|End)( Again| \d+)?"
+
+Bar = collections.namedtuple("Bar", "start end color")
+# `names` is a pattern for what the station may be called, and `reach` how near its name has to be.
+Station = collections.namedtuple("Station", "at names reach")
 
 
 def draw(errands, options):
@@ -58,6 +66,34 @@ def centers(circles):
     return [lattice(circle.get("cx"), circle.get("cy")) for circle in circles]
 
 
+def pixel(point):
+    return point[0] * CELL, -point[1] * CELL
+
+
+def segments(data):
+    return [((int(x), int(y)), (int(to_x), int(to_y)))
+            for x, y, to_x, to_y in re.findall(r"M(-?\d+) (-?\d+)L(-?\d+) (-?\d+)", data)]
+
+
+def bars(group):
+    return [Bar(*segments(path.get("d"))[0], path.get("stroke"))
+            for path in group.findall(SVG + "path[@stroke-width='6']")]
+
+
+def leaders(root):
+    return segments(root.find(SVG + "path[@stroke-width='1.2']").get("d"))
+
+
+def box(block):
+    x, y, width, height = (int(block.get(name)) for name in ["x", "y", "width", "height"])
+    return x, y, x + width, y + height
+
+
+def gap(point, area):
+    (x, y), (left, top, right, bottom) = point, area
+    return math.hypot(max(left - x, 0, x - right), max(top - y, 0, y - bottom))
+
+
 def roof(x):
     return 13 + min(-x, x + 14) if -14 <= x <= 0 else None
 
@@ -82,7 +118,20 @@ def check_interchanges(root, weeds, lines):
     assert len(set(middles)) == len(middles), "twigs meet between lattice points"
 
 
-def check_journey(root, lines):
+def read_key(root, colors):
+    """Returns the name of each line, which is found in the key by its color."""
+    key = with_id(root, "notices")
+    assert [bar.color for bar in bars(key)] == colors, "a bar in the key has the wrong color"
+    assert len(set(colors)) == len(colors), "two lines have one color"
+    entries = key.findall(SVG + "svg")
+    assert len(entries) == len(colors)
+    for bar, entry in zip(bars(key), entries):
+        assert gap((bar.end[0] + 14, bar.end[1]), box(entry)) == 0, "a bar is beside another line"
+    return [re.fullmatch(r"(.*) line", words(entry))[1] for entry in entries]
+
+
+def check_journey(root, lines, colors, line_names):
+    """Returns the stations that the card names."""
     legs = [walk(leg.get("d")) for leg in of_class(root, "leg")]
     assert len(legs) == min(len(lines), 4)
     ends = [lattice(*re.match(r"M(-?\d+) (-?\d+)", end.get("d")).groups())
@@ -92,15 +141,73 @@ def check_journey(root, lines):
     assert changes == [leg[-1] for leg in legs[:-1]] == [leg[0] for leg in legs[1:]]
     assert set(changes) <= set(centers(of_class(root, "interchange")))
 
-    # Follow the card as the beetle would: look up each line in the key, and each station on the map.
-    key = [words(block) for block in with_id(root, "notices").findall(SVG + "svg")]
-    card = [words(block) for block in with_id(root, "directions").findall(SVG + "svg")]
-    stations = [words(block) for block in with_id(root, "names")]
-    assert len(card) == len(legs) + 1 and card[-1].startswith("Alight at Open Air.")
-    for leg, step in zip(legs, card):
-        station, line = re.fullmatch(r"(?:From|At) (.*?), (?:take|change to) the (.*)\.", step).groups()
-        assert station in stations
-        assert steps(leg) <= lines[key.index(line)], "the beetle leaves its line"
+    # Follow the card as the beetle would, looking up each line in the key.
+    card = with_id(root, "directions")
+    said = card.findall(SVG + "svg")
+    assert len(said) == len(legs) + 1 and words(said[-1]).startswith("Alight at Open Air.")
+    assert words(said[0]).startswith("From Doormat,") and len(bars(card)) == len(legs)
+    assert badges(root) == badges(card) == [str(number) for number in range(1, len(legs))]
+    stations = [Station(pixel(ends[1]), "Open Air", 15)]
+    for leg, step, bar in zip(legs, said, bars(card)):
+        station, name = re.fullmatch(r"(?:From|At) (.*?), (?:take|change to) the (.*) line\.",
+                                     words(step)).groups()
+        line = line_names.index(name)
+        assert steps(leg) <= lines[line], "the beetle leaves its line"
+        assert bar.color == colors[line], "a bar on the card has the wrong color"
+        assert box(step)[1] <= bar.start[1] <= box(step)[3], "a bar is beside another step"
+        stations.append(Station(pixel(leg[0]), re.escape(station), 22 if leg is legs[0] else 15))
+    return stations
+
+
+def badges(group):
+    return [text.text for text in group.findall(SVG + "text[@text-anchor='middle']")]
+
+
+def check_stops(root, weeds, colors, line_names):
+    """Returns the stations that have a tick, which starts on its line, or a bar across it."""
+    stations = []
+    for bar in bars(root):
+        line = colors.index(bar.color)
+        is_tick = math.dist(bar.start, bar.end) <= 10
+        at = bar.start if is_tick else tuple((a + b) // 2 for a, b in zip(bar.start, bar.end))
+        assert lattice(*at) in weeds[line], "a stop has another line's color"
+        stations.append(Station(at, re.escape(line_names[line]) + "( .*)?", 12))
+    counts = collections.Counter(bar.color for bar in bars(root))
+    assert all(3 <= counts[color] <= 7 for color in colors), "a line has too few or too many stops"
+    assert len({station.at for station in stations}) == len(stations), "two stops are at one point"
+    return stations
+
+
+def check_ties(root, marked):
+    """Pairs each name with a station that it's beside or tied to, and that could have that name.
+    Every station in `marked` and every thin line has to get a name, but a plain ring needn't."""
+    rings = {pixel(at) for at in centers(of_class(root, "interchange"))}
+    stations = marked + [Station(at, CROSSING, 12) for at in rings - {each.at for each in marked}]
+    thin_lines = dict(leaders(root))
+    assert len(thin_lines) == len(leaders(root)) and set(thin_lines) <= {each.at for each in marked}
+    names = [(words(block), box(block)) for block in with_id(root, "names")]
+
+    def is_tied(station, name, area):
+        at, reach = (thin_lines[station.at], 1) if station.at in thin_lines else (station.at, station.reach)
+        return gap(at, area) <= reach + 0.5 and re.fullmatch(station.names, name)
+
+    choices = {station: [name for name, area in names if is_tied(station, name, area)]
+               for station in stations}
+    owners = {}
+
+    # A name may be beside two stations, so a station can ask another to choose again.
+    def choose(station, tried):
+        for name in choices[station]:
+            if name not in tried:
+                tried.add(name)
+                if name not in owners or choose(owners[name], tried):
+                    owners[name] = station
+                    return True
+        return False
+
+    for index, station in enumerate(stations):
+        assert choose(station, set()) or index >= len(marked), f"{station} has no name"
+    assert len(owners) == len(names), "a name is beside no station of its own"
 
 
 def check_names(root):
@@ -128,7 +235,10 @@ def check(errands, *options):
     lines = [set().union(*map(steps, line)) for line in strokes]
     check_resting(weeds)
     check_interchanges(root, weeds, lines)
-    check_journey(root, lines)
+    colors = [line.get("stroke") for line in of_class(root, "line")]
+    line_names = read_key(root, colors)
+    check_ties(root, check_journey(root, lines, colors, line_names)
+               + check_stops(root, weeds, colors, line_names))
     check_names(root)
 
 
