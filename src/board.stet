@@ -1,17 +1,15 @@
-// The station names that have been given a place on the map.
+// The stations whose names have been given a place on the map.
 
-import ./lettering { Align, Block }
-import ./page { Box }
+import ./grid { Point }
+import ./station { Station }
 
-pub data Label { name: Text, block: Block, align: Align, box: Box }
-
-pub type Board { pub readonly labels: List<Label> = [] }
+pub type Board { pub readonly stations: List<Station> = [] }
   // No two names overlap or even touch, and no two are the same.
-  claim every later in 0..@labels.size {
-    every earlier in 0..later { are_distinct(@labels[earlier], @labels[later]) }
+  claim every later in 0..@stations.size {
+    every earlier in 0..later { are_distinct(@stations[earlier], @stations[later]) }
   }
 
-spec fn are_distinct(one: Label, other: Label) -> Bool {
+spec fn are_distinct(one: Station, other: Station) -> Bool {
   one.name != other.name
     and (max(one.box.left, other.box.left) > min(one.box.right, other.box.right)
       or max(one.box.top, other.box.top) > min(one.box.bottom, other.box.bottom))
@@ -19,13 +17,17 @@ spec fn are_distinct(one: Label, other: Label) -> Bool {
 
 pub fn Board.new() -> Board { Board {} }
 
-pub fn Board.has_name(self, name: Str) -> Bool { @labels.any(label => label.name == name) }
+pub fn Board.has_name(self, name: Str) -> Bool { @stations.any(other => other.name == name) }
 
-// Adds the label unless it clashes with one that's there.
-pub fn Board.try_add(edit self, label: Label) -> Bool {
-  claim @labels == if result { old @labels + [label] } else { old @labels }
+pub fn Board.name_at(self, at: Point) -> Text {
+  (@stations.first_where(other => other.at == at) else panic("there's a station here")).name
+}
 
-  if @labels.any(other => other.box.is_near(label.box)) or @has_name(label.name) { return false }
-  @labels.push(label)
+// Adds the station unless its name clashes with one that's there.
+pub fn Board.try_add(edit self, added: Station) -> Bool {
+  claim @stations == if result { old @stations + [added] } else { old @stations }
+
+  if @stations.any(other => other.box.is_near(added.box)) or @has_name(added.name) { return false }
+  @stations.push(added)
   true
 }

@@ -1,13 +1,13 @@
 // The card in the corner, which tells the beetle how to get out.
 
 import markup
+import ./board { Board }
 import ./lettering { Block, Style }
 import ./marks
 import ./names
 import ./network { Network }
 import ./page { Pixel }
 import ./palette
-import ./stations { Signs }
 
 const step_style = Style { size: 16 }
 const text_width = 390
@@ -19,7 +19,7 @@ const beetle_width = 150
 // There's a step for each leg of the journey, and one for arriving.
 pub type Card { summary: Text, steps: List<Block>, lines: List<Size> }
 
-pub fn Card.new(map: Network, signs: Signs) -> Card {
+pub fn Card.new(map: Network, signs: Board) -> Card {
   Card {
     summary: "{names.doormat} to {names.open_air}, {changes_in_words(map.journey.changes().size)}",
     steps: steps(map, signs).map(step => step_style.wrapped(step, text_width)),
@@ -35,7 +35,7 @@ table changes_in_words(count: Int) -> Text {
   else => "with {count} changes"
 }
 
-fn steps(map: Network, signs: Signs) -> List<Text> {
+fn steps(map: Network, signs: Board) -> List<Text> {
   var found = List<Text>()
   for index, leg in map.journey.legs {
     station = signs.name_at(leg.start())

@@ -1,5 +1,6 @@
 import ./growth { Rules }
 import ./samples { Count, network_of }
+import ./stations
 
 test "each step names the station where its leg starts, and the line that it's on" (count: Count) {
   map = network_of(count, Rules {})

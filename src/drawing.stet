@@ -1,6 +1,7 @@
 // Draws a network as an SVG poster.
 
 import markup
+import ./board { Board }
 import ./directions { Card }
 import ./marks
 import ./network { Network }
@@ -8,7 +9,8 @@ import ./notices { Key }
 import ./page { Box, Pixel }
 import ./palette
 import ./scenery
-import ./stations { Signs, Station }
+import ./station { Station }
+import ./stations
 
 const margin = 70
 const title_height = 110
@@ -48,7 +50,7 @@ pub fn poster(map: Network) -> Text {
     {interchange_rings(map)}
     {signs.stations.map(station => mark(station))}
     <g id="names">
-    {signs.board.labels.map(label => label.block.drawn_in(label.box, label.align))}</g>
+    {signs.stations.map(named => named.block.drawn_in(named.box, named.align))}</g>
     {key.drawn_at(Pixel { x: content.left, y: panels_top })}
     {card.drawn_at(Pixel { x: card_left, y: panels_top })}
     </svg>
@@ -57,13 +59,13 @@ pub fn poster(map: Network) -> Text {
   svg.xml()
 }
 
-fn extent(map: Network, signs: Signs) -> Box {
+fn extent(map: Network, signs: Board) -> Box {
   var box = scenery.house_box
   for weed in map.heap.weeds {
     for at in weed.knots { box = box.joined(page.pixel(at).square(page.line_width)) }
   }
 
-  for label in signs.board.labels { box = box.joined(label.box) }
+  for named in signs.stations { box = box.joined(named.box) }
   box
 }
 
@@ -116,7 +118,7 @@ fn footprints(map: Network) -> Html {
     """
 }
 
-fn leaders(signs: Signs) -> Html {
+fn leaders(signs: Board) -> Html {
   var data = ""
   for station in signs.stations {
     end = station.leader else continue
@@ -136,6 +138,6 @@ fn mark(station: Station) -> Html {
       marks.bar(line, at.toward(along.turned(2), 8), at.toward(along.turned(-2), 8))
     }
     :change(number) => marks.badge(at, number)
-    :journey_end => marks.journey_end(at)
+    :doormat | :open_air => marks.journey_end(at)
   }
 }

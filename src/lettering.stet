@@ -10,7 +10,7 @@ pub data Style { size: Int, is_bold: Bool = false }
 pub type Align = left | center | right
 
 // Rows of text, and the room that they need.
-pub data Block { rows: List<Text>, style: Style, width: Int, height: Int }
+pub data Block { rows: List<Text>, style: Style, width: Size, height: Size }
 
 // Helvetica's widths from space to tilde, in thousandths of the font size.
 const ascii_widths: List<Int> = [

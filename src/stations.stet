@@ -3,14 +3,15 @@
 // The names that the map can't do without go first, and move out along a leader line if they have
 // to. The rest are only added where they fit right beside their stations.
 
-import ./board { Board, Label }
+import ./board { Board }
 import ./grid { Heading, Point }
 import ./house
 import ./ink { Ink }
 import ./lettering { Block, Style }
 import ./names
 import ./network { Network }
-import ./page { Box, Pixel }
+import ./page
+import ./station { Kind, Spot, Station }
 import ./weed { Weed }
 
 pub const tick_length = 10
@@ -23,26 +24,10 @@ const end_style = Style { size: 19, is_bold: true }
 const essential_stops = 3  // The errand itself, Tomorrow and Eventually.
 const most_stops = 7
 
-pub type Kind =
-  | journey_end
-  | change(number: Int)
-  | interchange
-  | stop(line: Size, tick: Heading)
-  | terminus(line: Size, along: Heading)
+type Painter { board: Board, ink: Ink }
 
-// `leader` is where a thin line from the station ends, if its name couldn't go beside it.
-pub data Station { name: Text, at: Point, kind: Kind, leader: Pixel? }
-
-// Station n's name is label n.
-pub data Signs { stations: List<Station>, board: Board }
-
-// A station that could be made, with the side that its name would go on.
-data Spot { at: Point, kind: Kind, side: Heading }
-
-type Painter { signs: Signs, ink: Ink }
-
-pub fn sign(map: Network) -> Signs {
-  var painter = Painter { signs: Signs { stations: [], board: Board() }, ink: Ink(map.heap.weeds) }
+pub fn sign(map: Network) -> Board {
+  var painter = Painter { board: Board(), ink: Ink(map.heap.weeds) }
   rings = map.interchanges.map(place => place.at) + [map.doormat, map.journey.open_air()]
   for at in rings { painter.ink.add_ring(at) }
   painter.sign_journey(map)
@@ -53,11 +38,7 @@ pub fn sign(map: Network) -> Signs {
   painter.sign_stops(map, edit free, 0, essential_stops)
   painter.sign_interchanges(map)
   painter.sign_stops(map, edit free, essential_stops, most_stops)
-  painter.signs
-}
-
-pub fn Signs.name_at(self, at: Point) -> Text {
-  (@stations.first_where(station => station.at == at) else panic("there's a station here")).name
+  painter.board
 }
 
 // A stop's mark would stick into the ground or the house here.
@@ -72,10 +53,10 @@ fn is_far_from(others: [Point], at: Point) -> Bool {
 fn Painter.sign_journey(edit self, map: Network) {
   // The doormat's name goes in the ground, under the mat, where nothing else is drawn.
   block = end_style.wrapped(names.doormat, page.cell * 10)
-  spot = Spot { at: map.doormat, kind: :journey_end, side: :south }
-  if not @add(label_at(names.doormat, block, spot, 22), spot, none) { panic("the board is empty") }
+  spot = Spot { at: map.doormat, kind: :doormat, side: :south }
+  if not @add(Station(names.doormat, block, spot, 0), spot.side) { panic("the board is empty") }
 
-  outside = Spot { at: map.journey.open_air(), kind: :journey_end, side: map.journey.outlook }
+  outside = Spot { at: map.journey.open_air(), kind: :open_air, side: map.journey.outlook }
   @insist(names.open_air, end_style, [outside] + all_around(outside.at, outside.kind))
   for index, at in map.journey.changes() {
     name = names.unused(names.interchange(index), wanted => map.line_names.has(wanted))
@@ -111,7 +92,7 @@ fn Painter.sign_stops(
         continue
       }
 
-      taken = @signs.stations[@signs.stations.size - 1].at
+      taken = @board.stations[@board.stations.size - 1].at
       free[line].retain(at => is_far_from([taken], at))
     }
   }
@@ -120,8 +101,8 @@ fn Painter.sign_stops(
 // Returns the tips and the straight stretches of a line, with those farthest from its other stops
 // first. A tip counts as farther than it is, since a twig looks unfinished without a terminus.
 fn Painter.stop_spots(self, weed: Weed, line: Size, free: [Point]) -> List<Spot> {
-  stops = @signs.stations.filter(station => {
-    (station.kind is :stop(on, _) | :terminus(on, _)) and on == line
+  stops = @board.stations.filter(other => {
+    (other.kind is :stop(on, _) | :terminus(on, _)) and on == line
   })
 
   var spots = List<Spot>()
@@ -157,9 +138,7 @@ fn all_around(at: Point, kind: Kind) -> List<Spot> {
   sides.map(side => Spot { at, kind, side })
 }
 
-fn Painter.unused(self, name: Str) -> Text {
-  names.unused(name, wanted => @signs.board.has_name(wanted))
-}
+fn Painter.unused(self, name: Str) -> Text { names.unused(name, wanted => @board.has_name(wanted)) }
 
 // Adds a station at the first spot that has room for its name beside it, if there's one.
 fn Painter.offer(edit self, name: Str, style: Style, spots: [Spot]) -> Bool {
@@ -169,7 +148,7 @@ fn Painter.offer(edit self, name: Str, style: Style, spots: [Spot]) -> Bool {
 // Adds a station at one of the spots, however far away its name has to go. There's always room in
 // the sky.
 fn Painter.insist(edit self, name: Str, style: Style, spots: [Spot]) {
-  require not spots.is_empty() and not @signs.board.has_name(name)
+  require not spots.is_empty() and not @board.has_name(name)
 
   settings = style.settings(name)
   var leader_length = 0
@@ -181,44 +160,22 @@ fn Painter.try_spots(
   name: Str,
   settings: [Block],
   spots: [Spot],
-  leader_length: Int,
+  leader_length: Size,
 ) -> Bool {
   for spot in spots {
-    gap = leader_length + if spot.kind is :journey_end | :change(_) { 15 } else { 12 }
-    leader = if leader_length > 0 { page.pixel(spot.at).toward(spot.side, gap - 1) } else { none }
     for block in settings {
-      label = label_at(name, block, spot, gap)
-      if @ink.is_clear(label.box) and @add(label, spot, leader) { return true }
+      added = Station(name, block, spot, leader_length)
+      if @ink.is_clear(added.box) and @add(added, spot.side) { return true }
     }
   }
 
   false
 }
 
-fn Painter.add(edit self, label: Label, spot: Spot, leader: Pixel?) -> Bool {
-  if not @signs.board.try_add(label) { return false }
-  @signs.stations.push(Station { name: label.name, at: spot.at, kind: spot.kind, leader })
-  if spot.kind is :terminus(_, _) { @ink.add_ring(spot.at) }
-  from = page.pixel(spot.at)
-  @ink.add_line(from, leader else from.toward(spot.side, tick_length))
+fn Painter.add(edit self, added: Station, side: Heading) -> Bool {
+  if not @board.try_add(added) { return false }
+  if added.kind is :terminus(_, _) { @ink.add_ring(added.at) }
+  from = page.pixel(added.at)
+  @ink.add_line(from, added.leader else from.toward(side, tick_length))
   true
-}
-
-// Puts a block of text this far from a spot, on the spot's side.
-fn label_at(name: Str, block: Block, spot: Spot, gap: Int) -> Label {
-  anchor = page.pixel(spot.at).toward(spot.side, gap)
-  left = anchor.x - block.width * (1 - spot.side.dx) / 2
-  top = anchor.y - block.height * (1 + spot.side.dy) / 2
-  align: lettering.Align = match spot.side.dx {
-    1 => :left
-    0 => :center
-    else => :right
-  }
-
-  Label {
-    name,
-    block,
-    align,
-    box: Box { left, top, right: left + block.width, bottom: top + block.height },
-  }
 }

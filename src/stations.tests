@@ -20,8 +20,8 @@ test "every line has its three stops, and every change has a name" (count: Count
 test "no name covers a twig" (count: Count, rules: Rules) {
   map = network_of(count, rules)
   knots = map.heap.weeds.flat_map(weed => weed.knots.map(at => page.pixel(at)))
-  for label in sign(map).board.labels {
-    box = label.box
+  for named in sign(map).stations {
+    box = named.box
     expect not knots.any(at => box.left <= at.x <= box.right and box.top <= at.y <= box.bottom)
   }
 }
@@ -31,7 +31,7 @@ test "errands that are named after each other's stations still get their own" {
   list = List.filled_by(lines.size, index => errands.read(lines[index]) else panic("it has words"))
   signs = sign(network.build(list, Rules {}))
   for name in ["Bank", "Bank Again", "Bank Tomorrow Again", "Doormat Again", "Dither Cross Again"] {
-    expect signs.board.has_name(name)
+    expect signs.has_name(name)
   }
 }
 

@@ -1,0 +1,76 @@
+// A station, and where its name is drawn.
+
+import ./grid { Heading, Point }
+import ./lettering { Align, Block }
+import ./page { Box, Pixel }
+
+pub type Kind =
+  | doormat
+  | open_air
+  | change(number: Int)
+  | interchange
+  | stop(line: Size, tick: Heading)
+  | terminus(line: Size, along: Heading)
+
+// A station that could be made, with the side that its name would go on.
+pub data Spot { at: Point, kind: Kind, side: Heading }
+
+// `leader` is where a thin line from the station ends, if its name couldn't go beside it.
+pub type Station {
+  pub readonly name: Text,
+  pub readonly at: Point,
+  pub readonly kind: Kind,
+  pub readonly leader: Pixel?,
+  pub readonly block: Block,
+  pub readonly align: Align,
+  pub readonly box: Box,
+}
+  // The name is at the end of the thin line, or else right beside the station.
+  claim if @leader is some(end) {
+    is_within(@box, 1, end.x, end.y)
+  } else {
+    is_within(@box, farthest_beside(@kind), @at.x * page.cell, -@at.y * page.cell)
+  }
+  // The box is just large enough for the name.
+  claim @box.right - @box.left == @block.width and @box.bottom - @box.top == @block.height
+
+spec fn is_within(box: Box, distance: Int, x: Int, y: Int) -> Bool {
+  box.left - distance <= x <= box.right + distance
+    and box.top - distance <= y <= box.bottom + distance
+}
+
+// In pixels. The doormat's name is farther than the others, since it goes under the mat.
+spec fn farthest_beside(kind: Kind) -> Int {
+  if kind is :doormat { 22 } else { 15 }
+}
+
+// From the middle of a station to a name that's beside it.
+table name_gap(kind: Kind) -> Int {
+  :doormat                                       => 22
+  :open_air or :change(_)                        => 15
+  :interchange or :stop(_, _) or :terminus(_, _) => 12
+}
+
+// Puts the name on the spot's side, beyond a thin line if `leader_length` isn't 0.
+pub fn Station.new(name: Str, block: Block, spot: Spot, leader_length: Size) -> Station {
+  center = page.pixel(spot.at)
+  gap = name_gap(spot.kind) + leader_length
+  anchor = center.toward(spot.side, gap)
+  left = anchor.x - block.width * (1 - spot.side.dx) / 2
+  top = anchor.y - block.height * (1 + spot.side.dy) / 2
+  align: Align = match spot.side.dx {
+    1 => :left
+    0 => :center
+    else => :right
+  }
+
+  Station {
+    name,
+    at: spot.at,
+    kind: spot.kind,
+    leader: if leader_length > 0 { center.toward(spot.side, gap - 1) } else { none },
+    block,
+    align,
+    box: Box { left, top, right: left + block.width, bottom: top + block.height },
+  }
+}
