@@ -1,6 +1,7 @@
 // The stations whose names have been given a place on the map.
 
 import ./grid { Point }
+import ./page
 import ./station { Station }
 
 pub type Board { pub readonly stations: List<Station> = [] }
@@ -23,9 +24,17 @@ pub fn Board.name_at(self, at: Point) -> Text {
   (@stations.first_where(other => other.at == at) else panic("there's a station here")).name
 }
 
+// No name is near one that's wholly above this.
+pub spec fn skyline(board: Board) -> Int {
+  claim every other in board.stations { result <= other.box.top - page.cell }
+
+  (board.stations.map(other => other.box.top).min() else 0) - page.cell
+}
+
 // Adds the station unless its name clashes with one that's there.
 pub fn Board.try_add(edit self, added: Station) -> Bool {
   claim @stations == if result { old @stations + [added] } else { old @stations }
+  claim if added.box.bottom < skyline(old self) and not (old self).has_name(added.name) { result }
 
   if @stations.any(other => other.box.is_near(added.box)) or @has_name(added.name) { return false }
   @stations.push(added)

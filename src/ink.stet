@@ -43,8 +43,19 @@ pub fn Ink.add_ring(edit self, at: Point) {
   }
 }
 
+// Any box that's wholly above this is clear.
+pub spec fn skyline(ink: Ink) -> Int {
+  claim result <= scenery.house_box.top - page.cell
+  claim every dot in ink.dots { result <= dot.y * dot_spacing - page.cell }
+
+  min(scenery.house_box.top, (ink.dots.keys().map(dot => dot.y).min() else 0) * dot_spacing)
+    - page.cell
+}
+
 // Whether a box is above the ground, and clear of the house and every dot.
 pub fn Ink.is_clear(self, box: Box) -> Bool {
+  claim if box.bottom < skyline(self) { result }
+
   if box.bottom > 0 or box.is_near(scenery.house_box) { return false }
   for x in first_dot(box.left)..=last_dot(box.right) {
     for y in first_dot(box.top)..=last_dot(box.bottom) {

@@ -67,10 +67,12 @@ pub fn Style.wrapped(self, text: Str, max_width: Int) -> Block {
 
 // Returns the ways to set a name in one, two or three rows, widest first.
 pub fn Style.settings(self, name: Str) -> List<Block> {
+  claim not result.is_empty()
+
   full = @width(name)
   var found = [100, 70, 55, 40].map(percent => @wrapped(name, full * percent / 100))
   found.dedup()
-  found.filter(block => block.rows.size <= 3)
+  found[..1] + found[1..].filter(block => block.rows.size <= 3)
 }
 
 pub fn Block.drawn_in(self, box: Box, align: Align) -> Html {

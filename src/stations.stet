@@ -24,6 +24,21 @@ const end_style = Style { size: 19, is_bold: true }
 const essential_stops = 3  // The errand itself, Tomorrow and Eventually.
 const most_stops = 7
 
+const leader_growth = 7                 // In pixels, from one try to the next.
+const longest_leader = 100 * page.cell  // Past this, a name's last resort is to go straight up.
+
+// Where a name would best go, in order.
+const sides: List<Heading> = [
+  :east,
+  :west,
+  :north,
+  :south,
+  :north_east,
+  :north_west,
+  :south_east,
+  :south_west,
+]
+
 type Painter { board: Board, ink: Ink }
 
 pub fn sign(map: Network) -> Board {
@@ -51,6 +66,8 @@ fn is_far_from(others: [Point], at: Point) -> Bool {
 }
 
 fn Painter.sign_journey(edit self, map: Network) {
+  proved require @board.stations.is_empty()
+
   // The doormat's name goes in the ground, under the mat, where nothing else is drawn.
   block = end_style.wrapped(names.doormat, page.cell * 10)
   spot = Spot { at: map.doormat, kind: :doormat, side: :south }
@@ -59,7 +76,10 @@ fn Painter.sign_journey(edit self, map: Network) {
   outside = Spot { at: map.journey.open_air(), kind: :open_air, side: map.journey.outlook }
   @insist(names.open_air, end_style, [outside] + all_around(outside.at, outside.kind))
   for index, at in map.journey.changes() {
-    name = names.unused(names.interchange(index), wanted => map.line_names.has(wanted))
+    name = names.unused(
+      names.interchange(index),
+      wanted => map.line_names.has(wanted) or @board.has_name(wanted),
+    )
     @insist(name, change_style, all_around(at, :change(index + 1)))
   }
 }
@@ -87,7 +107,7 @@ fn Painter.sign_stops(
       name = @unused(names.stop(map.line_names[line], line, number))
       spots = @stop_spots(weed, line, free[line])
       if number < essential_stops {
-        @insist(name, stop_style, spots)
+        @insist(name, stop_style, if spots.is_empty() { [@last_resort(map, line)] } else { spots })
       } else if not @offer(name, stop_style, spots) {
         continue
       }
@@ -124,19 +144,20 @@ fn Painter.stop_spots(self, weed: Weed, line: Size, free: [Point]) -> List<Spot>
   })
 }
 
-fn all_around(at: Point, kind: Kind) -> List<Spot> {
-  sides: List<Heading> = [
-    :east,
-    :west,
-    :north,
-    :south,
-    :north_east,
-    :north_west,
-    :south_east,
-    :south_west,
-  ]
-  sides.map(side => Spot { at, kind, side })
+// A line with no tip or straight stretch left gets its stop at the knot that has the most room.
+fn Painter.last_resort(self, map: Network, line: Size) -> Spot {
+  weed = map.heap.weeds[line]
+  taken = @board.stations.map(other => other.at) + map.interchanges.map(place => place.at)
+  at = weed.knots.max_by(knot => {
+    room = taken.map(other => other.squared_distance(knot)).min() else 0
+    (room > 0, not is_on_surface(knot), room)
+  }) else panic("a weed has a root")
+
+  side = sides.first_where(each_side => not weed.knots.has(at.step(each_side))) else :north
+  Spot { at, kind: :stop(line, side), side }
 }
+
+fn all_around(at: Point, kind: Kind) -> List<Spot> { sides.map(side => Spot { at, kind, side }) }
 
 fn Painter.unused(self, name: Str) -> Text { names.unused(name, wanted => @board.has_name(wanted)) }
 
@@ -145,14 +166,46 @@ fn Painter.offer(edit self, name: Str, style: Style, spots: [Spot]) -> Bool {
   @try_spots(name, style.settings(name), spots, 0)
 }
 
-// Adds a station at one of the spots, however far away its name has to go. There's always room in
-// the sky.
+// Adds a station at one of the spots, however far away its name has to go.
 fn Painter.insist(edit self, name: Str, style: Style, spots: [Spot]) {
-  require not spots.is_empty() and not @board.has_name(name)
+  proved require not spots.is_empty(), not @board.has_name(name)
+  claim has_gained(old @board, @board, name)
 
-  settings = style.settings(name)
-  var leader_length = 0
-  while not @try_spots(name, settings, spots, leader_length) { leader_length += 7 }
+  @reach_out(name, style.settings(name), spots)
+}
+
+spec fn has_gained(before: Board, after: Board, name: Str) -> Bool {
+  after.stations.size == before.stations.size + 1
+    and before.stations.is_prefix_of(after.stations)
+    and after.stations[before.stations.size].name == name
+}
+
+// Tries longer and longer thin lines. If none will do, the name goes straight up, since there's
+// always room in the sky.
+fn Painter.reach_out(edit self, name: Str, settings: [Block], spots: [Spot]) {
+  proved require not settings.is_empty(), not spots.is_empty(), not @board.has_name(name)
+  claim terminates
+  claim has_gained(old @board, @board, name)
+
+  for length in 0..=longest_leader by leader_growth {
+    invariant identical(self, old self)
+
+    if @try_spots(name, settings, spots, length) { return }
+  }
+
+  skyward = Spot { ..spots[0], side: :north }
+  var length = 0
+  while not @try_add(Station(name, settings[0], skyward, length), skyward.side) {
+    invariant identical(self, old self) and length >= 0
+    decreases -skyward.at.y * page.cell - length - skyline(self)
+
+    length += leader_growth
+  }
+}
+
+// Nothing is in the way of a name that's wholly above this.
+spec fn skyline(painter: Painter) -> Int {
+  min(ink.skyline(painter.ink), board.skyline(painter.board))
 }
 
 fn Painter.try_spots(
@@ -162,14 +215,22 @@ fn Painter.try_spots(
   spots: [Spot],
   leader_length: Size,
 ) -> Bool {
+  claim if result { has_gained(old @board, @board, name) } else { identical(self, old self) }
+
   for spot in spots {
     for block in settings {
-      added = Station(name, block, spot, leader_length)
-      if @ink.is_clear(added.box) and @add(added, spot.side) { return true }
+      if @try_add(Station(name, block, spot, leader_length), spot.side) { return true }
     }
   }
 
   false
+}
+
+fn Painter.try_add(edit self, added: Station, side: Heading) -> Bool {
+  claim if result { has_gained(old @board, @board, added.name) } else { identical(self, old self) }
+  claim if added.box.bottom < skyline(old self) and not (old @board).has_name(added.name) { result }
+
+  @ink.is_clear(added.box) and @add(added, side)
 }
 
 fn Painter.add(edit self, added: Station, side: Heading) -> Bool {

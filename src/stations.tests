@@ -39,3 +39,28 @@ test "any words can be signed" (line: Text) {
   errand = errands.read(line) else return
   expect sign(network.build([errand, errand], Rules {})).stations.size >= 9
 }
+
+fn blank_painter(map: Network) -> Painter { Painter { board: Board(), ink: Ink(map.heap.weeds) } }
+
+test "a line with no free spot still gets its three stops" (count: Count, rules: Rules) {
+  map = network_of(count, rules)
+  var painter = blank_painter(map), free = List.filled(count, List<Point>())
+  painter.sign_stops(map, edit free, 0, most_stops)
+  stops = painter.board.stations
+  expect stops.size == 3 * count and Set.of(stops.map(stop => stop.at)).size == stops.size
+  for stop in stops {
+    expect stop.kind is :stop(line, _)
+      and map.heap.weeds[line].knots.has(stop.at)
+      and stop.name.starts_with("Shop {line}")
+    expect not map.interchanges.any(place => place.at == stop.at)
+  }
+}
+
+test "a name whose only side is into the ground goes straight up" {
+  map = network_of(1, Rules {})
+  var painter = blank_painter(map)
+  painter.insist("Bank", stop_style, [Spot { at: map.doormat, kind: :interchange, side: :south }])
+  [placed] = painter.board.stations else panic("one station was added")
+  expect placed.leader is some(end) and end.x == page.pixel(map.doormat).x and end.y < 0
+  expect Ink(map.heap.weeds).is_clear(placed.box)
+}
