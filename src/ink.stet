@@ -7,10 +7,12 @@ import ./weed { Weed }
 
 const dots_per_step = 4
 const dot_spacing = page.cell / dots_per_step
-const clearance = 6  // From the middle of a line to the edge of a name.
+const clearance = 6         // From the middle of a line to the edge of a name.
+const badge_clearance = 13  // From the middle of a numbered ring, whose edge is 11.25 away.
 
-// The lines and the stations' marks, as dots on a fine grid.
-pub type Ink { dots: Set<Dot> }
+// The lines and the stations' marks, as dots on a fine grid. The numbered rings are too large to
+// be rounded to that.
+pub type Ink { dots: Set<Dot>, badges: List<Pixel> = [] }
 
 data Dot { x: Int, y: Int }
 
@@ -43,16 +45,20 @@ pub fn Ink.add_ring(edit self, at: Point) {
   }
 }
 
+pub fn Ink.add_badge(edit self, at: Point) { @badges.push(page.pixel(at)) }
+
 // Any box that's wholly above this is clear.
 pub spec fn skyline(ink: Ink) -> Int {
   claim result <= scenery.house_box.top - page.cell
   claim every dot in ink.dots { result <= dot.y * dot_spacing - page.cell }
+  claim every badge in ink.badges { result <= badge.y - page.cell }
 
-  min(scenery.house_box.top, (ink.dots.keys().map(dot => dot.y).min() else 0) * dot_spacing)
-    - page.cell
+  highest_dot = (ink.dots.keys().map(dot => dot.y).min() else 0) * dot_spacing
+  highest_badge = ink.badges.map(badge => badge.y).min() else 0
+  min(scenery.house_box.top, min(highest_dot, highest_badge)) - page.cell
 }
 
-// Whether a box is above the ground, and clear of the house and every dot.
+// Whether a box is above the ground, and clear of the house, every dot and every numbered ring.
 pub fn Ink.is_clear(self, box: Box) -> Bool {
   claim if box.bottom < skyline(self) { result }
 
@@ -63,7 +69,7 @@ pub fn Ink.is_clear(self, box: Box) -> Bool {
     }
   }
 
-  true
+  not @badges.any(badge => box.is_closer_than(badge_clearance, badge))
 }
 
 fn first_dot(edge: Int) -> Int { (edge - clearance).floor_div(dot_spacing) + 1 }

@@ -66,6 +66,12 @@ pub fn Box.is_near(self, other: Box) -> Bool {
     and other.top < @bottom + 5
 }
 
+pub fn Box.is_closer_than(self, distance: Int, at: Pixel) -> Bool {
+  across = max(max(@left - at.x, at.x - @right), 0)
+  down = max(max(@top - at.y, at.y - @bottom), 0)
+  across * across + down * down < distance * distance
+}
+
 pub fn Pixel.box(self, width: Int, height: Int) -> Box {
   Box { left: @x, top: @y, right: @x + width, bottom: @y + height }
 }

@@ -45,6 +45,7 @@ pub fn sign(map: Network) -> Board {
   var painter = Painter { board: Board(), ink: Ink(map.heap.weeds) }
   rings = map.interchanges.map(place => place.at) + [map.doormat, map.journey.open_air()]
   for at in rings { painter.ink.add_ring(at) }
+  for at in map.journey.changes() { painter.ink.add_badge(at) }
   painter.sign_journey(map)
 
   var free = map.heap.weeds.map(

@@ -17,19 +17,90 @@ test "every line has its three stops, and every change has a name" (count: Count
   expect Set.of(signs.stations.map(station => station.at)).size == signs.stations.size
 }
 
-test "no name covers a twig" (count: Count, rules: Rules) {
-  map = network_of(count, rules)
-  knots = map.heap.weeds.flat_map(weed => weed.knots.map(at => page.pixel(at)))
+fn network_for(lines: [Str], rules: Rules) -> Network {
+  network.build(lines.map(line => errands.read(line) else panic("it has words")), rules)
+}
+
+const places: List<Text> = [
+  "vet",
+  "return library books",
+  "WWWWWWWWWWWWWWWWWWWW",
+  "mmmmmm mmmmmm mmmmmm",
+  "郵便局郵便局郵便局郵便局",
+]
+
+// Its errands have short names and long ones.
+fn mixed_network(count: Int, rules: Rules) -> Network {
+  network_for(List.filled_by(count, number => places[number % places.size][..]), rules)
+}
+
+fn is_within(box: page.Box, radius: F64, at: page.Pixel) -> Bool {
+  across = max(max(box.left - at.x, at.x - box.right), 0)
+  down = max(max(box.top - at.y, at.y - box.bottom), 0)
+  F64(across * across + down * down) <= radius * radius
+}
+
+// Tries each pixel from one end to the other.
+fn is_on_line(box: page.Box, radius: F64, from: page.Pixel, to: page.Pixel) -> Bool {
+  length = max((to.x - from.x).abs(), (to.y - from.y).abs())
+  if not is_within(box, radius + F64(2 * length), from) { return false }
+  for gone in 0..=length {
+    at = page.Pixel {
+      x: from.x + (to.x - from.x).sign() * gone,
+      y: from.y + (to.y - from.y).sign() * gone,
+    }
+
+    if is_within(box, radius, at) { return true }
+  }
+
+  false
+}
+
+// Returns what each name covers. The sizes are those that are drawn, and owe nothing to `Ink`.
+fn covered(map: Network) -> List<Text> {
+  var found = List<Text>()
   for named in sign(map).stations {
     box = named.box
-    expect not knots.any(at => box.left <= at.x <= box.right and box.top <= at.y <= box.bottom)
+    for weed in map.heap.weeds {
+      for knot in 1..weed.knots.size {
+        from = page.pixel(weed.knots[weed.parents[knot]])
+        if is_on_line(box, 3.0, from, page.pixel(weed.knots[knot])) {
+          found.push("{named.name} covers a twig")
+        }
+      }
+    }
+
+    if map.interchanges.any(place => is_within(box, 7.75, page.pixel(place.at)))
+        or map.journey.changes().any(at => is_within(box, 11.25, page.pixel(at))) {
+      found.push("{named.name} covers a ring")
+    }
+
+    if named.kind is :doormat { continue }  // Its place is in the ground.
+    if box.bottom > 0 or (box.left < 0 and box.right > -14 * 24 and box.bottom > -20 * 24) {
+      found.push("{named.name} covers the ground or the house")
+    }
   }
+
+  found
+}
+
+test "no name covers a twig, a ring or the house" (count: Count, rules: Rules) {
+  expect covered(mixed_network(count, rules)) == []
+}
+
+test "no name covers anything in a large, dense heap" {
+  set_time_limit(120s)
+  expect covered(mixed_network(25, Rules { forking: 10, wind: 10 })) == []
+}
+
+test "a name keeps off the edge of a numbered ring" {
+  lines: List<Str> = ["go to the post office", "call the dentist", "bank", "return library books"]
+  expect covered(network_for(lines, Rules { seed: 21 })) == []
 }
 
 test "errands that are named after each other's stations still get their own" {
   lines = ["bank", "bank", "bank tomorrow", "doormat", "open air", "dither cross"]
-  list = List.filled_by(lines.size, index => errands.read(lines[index]) else panic("it has words"))
-  signs = sign(network.build(list, Rules {}))
+  signs = sign(network_for(lines, Rules {}))
   for name in ["Bank", "Bank Again", "Bank Tomorrow Again", "Doormat Again", "Dither Cross Again"] {
     expect signs.has_name(name)
   }

@@ -13,6 +13,7 @@ CELL = 24
 SVG = "{http://www.w3.org/2000/svg}"
 EVERYDAY = ["go to the post office", "call the dentist", "bank", "return library books", "buy milk",
             "bottle bank", "dry cleaning", "vet", "pay the gas bill", "haircut", "mow the lawn"]
+LONG = ["return library books", "W" * 20, "mmmmmm mmmmmm mmmmmm", "郵便局" * 7]
 AWKWARD = ["<svg onload='x'> & \"co\"", "bank", "bank", "Doormat", "open air", "W" * 500, "郵便局",
            "a\x01b\ufffe", "e" + "\u0301" * 40, "مكتب البريد", "\u200d", "👨‍👩‍👧‍👦" * 30, "]]>"]
 
@@ -80,6 +81,11 @@ def bars(group):
             for path in group.findall(SVG + "path[@stroke-width='6']")]
 
 
+def diamonds(root):
+    return [lattice(*re.match(r"M(-?\d+) (-?\d+)", end.get("d")).groups())
+            for end in root.findall(SVG + "path[@class='end']")]
+
+
 def leaders(root):
     return segments(root.find(SVG + "path[@stroke-width='1.2']").get("d"))
 
@@ -134,8 +140,7 @@ def check_journey(root, lines, colors, line_names):
     """Returns the stations that the card names."""
     legs = [walk(leg.get("d")) for leg in of_class(root, "leg")]
     assert len(legs) == min(len(lines), 4)
-    ends = [lattice(*re.match(r"M(-?\d+) (-?\d+)", end.get("d")).groups())
-            for end in root.findall(SVG + "path[@class='end']")]
+    ends = diamonds(root)
     assert ends == [legs[0][0], legs[-1][-1]] and ends[0][1] == 0
     changes = centers(root.findall(SVG + "circle[@class='change']"))
     assert changes == [leg[-1] for leg in legs[:-1]] == [leg[0] for leg in legs[1:]]
@@ -225,6 +230,46 @@ def check_names(root):
         assert a[2] < b[0] or b[2] < a[0] or a[3] < b[1] or b[3] < a[1], "two names overlap"
 
 
+def center_line(data):
+    """Returns points at most a pixel apart along a path, with its curves as they're drawn."""
+    points, at = set(), None
+    for command, numbers in re.findall(r"([MLQ])([-\d ]+)", data):
+        values = list(map(int, numbers.split()))
+        end = complex(*values[-2:])
+        if command != "M" and end != at:
+            control = complex(*values[:2]) if command == "Q" else (at + end) / 2
+            count = math.ceil(2 * max(abs(control - at), abs(end - control)))
+            points.update((1 - t) ** 2 * at + 2 * t * (1 - t) * control + t * t * end
+                          for t in (n / count for n in range(count + 1)))
+        at = end
+    return [(point.real, point.imag) for point in points]
+
+
+def check_clearance(root):
+    """No name's box has any of the network or the house in it."""
+    nearby = collections.defaultdict(list)
+    for block in with_id(root, "names"):
+        left, top, right, bottom = area = box(block)
+        assert right <= -14 * CELL or left >= 0 or bottom <= -20 * CELL or top > 3, "a name is on the house"
+        assert bottom <= 0 or words(block) == "Doormat", "a name is in the ground"
+        for x in range(left // CELL - 1, right // CELL + 2):
+            for y in range(top // CELL - 1, bottom // CELL + 2):
+                nearby[x, y].append((words(block), area))
+
+    def keep_clear(points, radius, what):
+        for x, y in points:
+            for name, area in nearby.get((x // CELL, y // CELL), []):
+                assert gap((x, y), area) > radius, f"{name} covers {what}"
+
+    for line in of_class(root, "line"):
+        keep_clear(center_line(line.get("d")), 3, "a twig")
+    for ring in of_class(root, "interchange") + root.findall(SVG + "circle[@class='change']"):
+        keep_clear([(int(ring.get("cx")), int(ring.get("cy")))], float(ring.get("r")) + 1.25, "a ring")
+    for x, y in map(pixel, diamonds(root)):
+        keep_clear([(x + dx, y + side * (11 - abs(dx))) for dx in range(-11, 12) for side in [-1, 1]],
+                   0, "a diamond")
+
+
 def check(errands, *options):
     print(len(errands), "errands", *options, flush=True)
     root = ElementTree.fromstring(draw(errands, options))
@@ -240,6 +285,7 @@ def check(errands, *options):
     check_ties(root, check_journey(root, lines, colors, line_names)
                + check_stops(root, weeds, colors, line_names))
     check_names(root)
+    check_clearance(root)
 
 
 if __name__ == "__main__":
@@ -248,5 +294,7 @@ if __name__ == "__main__":
     for wind, forking, curl in itertools.product([0, 5, 10], repeat=3):
         check(EVERYDAY[:8], f"--wind={wind}", f"--forking={forking}", f"--curl={curl}")
     check(AWKWARD)
+    check(LONG * 10, "--forking=10")
+    check(EVERYDAY[:4], "--seed=21")  # A name once covered the edge of a numbered ring.
     check([f"errand {number}" for number in range(300)])
     assert draw(EVERYDAY, []) == draw(EVERYDAY, [])
