@@ -133,9 +133,9 @@ fn mark(station: Station) -> Html {
   at = page.pixel(station.at)
   match station.kind {
     :interchange => ""  // It has its ring already, whether or not there was room to name it.
-    :stop(line, side) => marks.bar(line, at, at.toward(side, stations.tick_length))
-    :terminus(line, along) => {
-      marks.bar(line, at.toward(along.turned(2), 8), at.toward(along.turned(-2), 8))
+    :stop(_, _) | :terminus(_, _) => {
+      bar = station.kind.bar(station.at) else panic("a stop has a bar")
+      marks.bar(bar.line, bar.from, bar.to)
     }
     :change(number) => marks.badge(at, number)
     :doormat | :open_air => marks.journey_end(at)

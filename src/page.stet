@@ -72,6 +72,24 @@ pub fn Box.is_closer_than(self, distance: Int, at: Pixel) -> Bool {
   across * across + down * down < distance * distance
 }
 
+// Whether a line comes within a margin of the box. It has to be level, upright or at 45 degrees.
+pub fn Box.is_struck_by(self, from: Pixel, to: Pixel, margin: Int) -> Bool {
+  left = @left - margin
+  top = @top - margin
+  right = @right + margin
+  bottom = @bottom + margin
+
+  // If they're apart, then it shows along one of the four ways that a line can run.
+  spans_meet(from.x, to.x, left, right)
+    and spans_meet(from.y, to.y, top, bottom)
+    and spans_meet(from.x + from.y, to.x + to.y, left + top, right + bottom)
+    and spans_meet(from.x - from.y, to.x - to.y, left - bottom, right - top)
+}
+
+fn spans_meet(one_end: Int, other_end: Int, low: Int, high: Int) -> Bool {
+  min(one_end, other_end) <= high and max(one_end, other_end) >= low
+}
+
 pub fn Pixel.box(self, width: Int, height: Int) -> Box {
   Box { left: @x, top: @y, right: @x + width, bottom: @y + height }
 }

@@ -15,6 +15,26 @@ pub type Kind =
 // A station that could be made, with the side that its name would go on.
 pub data Spot { at: Point, kind: Kind, side: Heading }
 
+const tick_length = 10
+const terminus_reach = 8  // From the line to either end of the bar across it.
+
+// A stop's mark, which is a short piece of its line's color.
+pub data Bar { line: Size, from: Pixel, to: Pixel }
+
+// Returns none for the stations that have a ring or a diamond.
+pub fn Kind.bar(self, at: Point) -> Bar? {
+  center = page.pixel(at)
+  match self {
+    :stop(line, tick) => Bar { line, from: center, to: center.toward(tick, tick_length) }
+    :terminus(line, along) => Bar {
+      line,
+      from: center.toward(along.turned(2), terminus_reach),
+      to: center.toward(along.turned(-2), terminus_reach),
+    }
+    :doormat | :open_air | :change(_) | :interchange => none
+  }
+}
+
 // `leader` is where a thin line from the station ends, if its name couldn't go beside it.
 pub type Station {
   pub readonly name: Text,

@@ -5,16 +5,15 @@
 
 import ./board { Board }
 import ./grid { Heading, Point }
+import ./growth
 import ./house
 import ./ink { Ink }
 import ./lettering { Block, Style }
 import ./names
 import ./network { Network }
-import ./page
+import ./page { Box }
 import ./station { Kind, Spot, Station }
 import ./weed { Weed }
-
-pub const tick_length = 10
 
 const stop_style = Style { size: 13 }
 const interchange_style = Style { size: 12 }
@@ -72,7 +71,7 @@ fn Painter.sign_journey(edit self, map: Network) {
   // The doormat's name goes in the ground, under the mat, where nothing else is drawn.
   block = end_style.wrapped(names.doormat, page.cell * 10)
   spot = Spot { at: map.doormat, kind: :doormat, side: :south }
-  if not @add(Station(names.doormat, block, spot, 0), spot.side) { panic("the board is empty") }
+  if not @add(Station(names.doormat, block, spot, 0)) { panic("the board is empty") }
 
   outside = Spot { at: map.journey.open_air(), kind: :open_air, side: map.journey.outlook }
   @insist(names.open_air, end_style, [outside] + all_around(outside.at, outside.kind))
@@ -138,11 +137,20 @@ fn Painter.stop_spots(self, weed: Weed, line: Size, free: [Point]) -> List<Spot>
     }
   }
 
+  around = page.pixel(weed.center).square((growth.max_reach + 1) * page.cell)
+  nearby =
+    @board.stations.filter_map(other => if other.box.is_near(around) { other.box } else { none })
+  spots.retain(spot => not nearby.any(box => would_poke(spot, box)))
   spots.sorted_by(spot => {
     gap = stops.map(stop => stop.at.squared_distance(spot.at)).min()
       else (200 - weed.center.squared_distance(spot.at))
     if spot.kind is :terminus(_, _) { -2 * gap } else { -gap }
   })
+}
+
+// Whether a stop's mark would reach into a name that's already there.
+fn would_poke(spot: Spot, name: Box) -> Bool {
+  spot.kind.bar(spot.at) is some(bar) and name.is_struck_by(bar.from, bar.to, page.line_width / 2)
 }
 
 // A line with no tip or straight stretch left gets its stop at the knot that has the most room.
@@ -196,7 +204,7 @@ fn Painter.reach_out(edit self, name: Str, settings: [Block], spots: [Spot]) {
 
   skyward = Spot { ..spots[0], side: :north }
   var length = 0
-  while not @try_add(Station(name, settings[0], skyward, length), skyward.side) {
+  while not @try_add(Station(name, settings[0], skyward, length)) {
     invariant identical(self, old self) and length >= 0
     decreases -skyward.at.y * page.cell - length - skyline(self)
 
@@ -220,24 +228,23 @@ fn Painter.try_spots(
 
   for spot in spots {
     for block in settings {
-      if @try_add(Station(name, block, spot, leader_length), spot.side) { return true }
+      if @try_add(Station(name, block, spot, leader_length)) { return true }
     }
   }
 
   false
 }
 
-fn Painter.try_add(edit self, added: Station, side: Heading) -> Bool {
+fn Painter.try_add(edit self, added: Station) -> Bool {
   claim if result { has_gained(old @board, @board, added.name) } else { identical(self, old self) }
   claim if added.box.bottom < skyline(old self) and not (old @board).has_name(added.name) { result }
 
-  @ink.is_clear(added.box) and @add(added, side)
+  @ink.is_clear(added.box) and @add(added)
 }
 
-fn Painter.add(edit self, added: Station, side: Heading) -> Bool {
+fn Painter.add(edit self, added: Station) -> Bool {
   if not @board.try_add(added) { return false }
-  if added.kind is :terminus(_, _) { @ink.add_ring(added.at) }
-  from = page.pixel(added.at)
-  @ink.add_line(from, added.leader else from.toward(side, tick_length))
+  if added.kind.bar(added.at) is some(bar) { @ink.add_line(bar.from, bar.to) }
+  if added.leader is some(end) { @ink.add_line(page.pixel(added.at), end) }
   true
 }

@@ -59,7 +59,9 @@ fn is_on_line(box: page.Box, radius: F64, from: page.Pixel, to: page.Pixel) -> B
 // Returns what each name covers. The sizes are those that are drawn, and owe nothing to `Ink`.
 fn covered(map: Network) -> List<Text> {
   var found = List<Text>()
-  for named in sign(map).stations {
+  signs = sign(map)
+  bars = signs.stations.filter_map(other => other.kind.bar(other.at))
+  for named in signs.stations {
     box = named.box
     for weed in map.heap.weeds {
       for knot in 1..weed.knots.size {
@@ -73,6 +75,10 @@ fn covered(map: Network) -> List<Text> {
     if map.interchanges.any(place => is_within(box, 7.75, page.pixel(place.at)))
         or map.journey.changes().any(at => is_within(box, 11.25, page.pixel(at))) {
       found.push("{named.name} covers a ring")
+    }
+
+    if bars.any(bar => is_on_line(box, 1.0, bar.from, bar.to)) {
+      found.push("{named.name} covers a stop's mark")
     }
 
     if named.kind is :doormat { continue }  // Its place is in the ground.
@@ -93,9 +99,16 @@ test "no name covers anything in a large, dense heap" {
   expect covered(mixed_network(25, Rules { forking: 10, wind: 10 })) == []
 }
 
-test "a name keeps off the edge of a numbered ring" {
-  lines: List<Str> = ["go to the post office", "call the dentist", "bank", "return library books"]
-  expect covered(network_for(lines, Rules { seed: 21 })) == []
+fn everyday_network(seed: Int) -> Network {
+  network_for(["go to the post office", "call the dentist", "bank", "return library books"], Rules {
+    seed,
+  })
+}
+
+test "a name keeps off the edge of a numbered ring" { expect covered(everyday_network(21)) == [] }
+
+test "a later stop's mark keeps out of an earlier name" {
+  expect covered(everyday_network(15)) == []
 }
 
 test "errands that are named after each other's stations still get their own" {

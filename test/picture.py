@@ -232,16 +232,27 @@ def check_names(root):
 
 def center_line(data):
     """Returns points at most a pixel apart along a path, with its curves as they're drawn."""
-    points, at = set(), None
+    curves, at = set(), None  # A line's strokes share most of their curves.
     for command, numbers in re.findall(r"([MLQ])([-\d ]+)", data):
         values = list(map(int, numbers.split()))
         end = complex(*values[-2:])
         if command != "M" and end != at:
             control = complex(*values[:2]) if command == "Q" else (at + end) / 2
-            count = math.ceil(2 * max(abs(control - at), abs(end - control)))
-            points.update((1 - t) ** 2 * at + 2 * t * (1 - t) * control + t * t * end
-                          for t in (n / count for n in range(count + 1)))
+            curves.add((at, control, end))
         at = end
+    points = []
+    for start, control, end in curves:
+        count = math.ceil(2 * max(abs(control - start), abs(end - control)))
+        points += [(1 - t) ** 2 * start + 2 * t * (1 - t) * control + t * t * end
+                   for t in (n / count for n in range(count + 1))]
+    return [(point.real, point.imag) for point in points]
+
+
+def filled(bar):
+    """Returns points all over a bar, which is six pixels wide and has square ends."""
+    start, along = complex(*bar.start), complex(*bar.end) - complex(*bar.start)
+    points = [start + along * (n / 16 + 1j * side / abs(along))
+              for n in range(17) for side in range(-3, 4)]
     return [(point.real, point.imag) for point in points]
 
 
@@ -268,6 +279,8 @@ def check_clearance(root):
     for x, y in map(pixel, diamonds(root)):
         keep_clear([(x + dx, y + side * (11 - abs(dx))) for dx in range(-11, 12) for side in [-1, 1]],
                    0, "a diamond")
+    for bar in bars(root):
+        keep_clear(filled(bar), 0, "a stop's mark")
 
 
 def check(errands, *options):
@@ -296,5 +309,6 @@ if __name__ == "__main__":
     check(AWKWARD)
     check(LONG * 10, "--forking=10")
     check(EVERYDAY[:4], "--seed=21")  # A name once covered the edge of a numbered ring.
+    check(EVERYDAY[:4], "--seed=15")  # A stop's mark once poked into a name.
     check([f"errand {number}" for number in range(300)])
     assert draw(EVERYDAY, []) == draw(EVERYDAY, [])
