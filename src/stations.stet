@@ -172,7 +172,7 @@ fn Painter.unused(self, name: Str) -> Text { names.unused(name, wanted => @board
 
 // Adds a station at the first spot that has room for its name beside it, if there's one.
 fn Painter.offer(edit self, name: Str, style: Style, spots: [Spot]) -> Bool {
-  @try_spots(name, style.settings(name), spots, 0)
+  @try_spots(name, style.settings(name), spots, 0, may_cross: false)
 }
 
 // Adds a station at one of the spots, however far away its name has to go.
@@ -189,25 +189,39 @@ spec fn has_gained(before: Board, after: Board, name: Str) -> Bool {
     and after.stations[before.stations.size].name == name
 }
 
-// Tries longer and longer thin lines. If none will do, the name goes straight up, since there's
-// always room in the sky.
+// Tries longer and longer thin lines: first those that miss the other names, and then any. If none
+// will do, the name goes straight up, since there's always room in the sky.
 fn Painter.reach_out(edit self, name: Str, settings: [Block], spots: [Spot]) {
   proved require not settings.is_empty(), not spots.is_empty(), not @board.has_name(name)
   claim terminates
   claim has_gained(old @board, @board, name)
 
+  var unblocked = copy spots
   for length in 0..=longest_leader by leader_growth {
     invariant identical(self, old self)
 
-    if @try_spots(name, settings, spots, length) { return }
+    if @try_spots(name, settings, unblocked, length, may_cross: false) { return }
+
+    // A line that's blocked stays so as it grows. It's slow to ask, so this only does now and then.
+    if length > 0 and length % (20 * leader_growth) == 0 {
+      unblocked.retain(spot => not @strikes_a_name(Station(name, settings[0], spot, length)))
+    }
+  }
+
+  for length in 0..=longest_leader by leader_growth {
+    invariant identical(self, old self)
+
+    if @try_spots(name, settings, spots, length, may_cross: true) { return }
   }
 
   skyward = Spot { ..spots[0], side: :north }
   var length = 0
-  while not @try_add(Station(name, settings[0], skyward, length)) {
+  loop {
     invariant identical(self, old self) and length >= 0
     decreases -skyward.at.y * page.cell - length - skyline(self)
 
+    added = Station(name, settings[0], skyward, length)
+    if @ink.is_clear(added.box) and @add(added) { return }
     length += leader_growth
   }
 }
@@ -223,26 +237,32 @@ fn Painter.try_spots(
   settings: [Block],
   spots: [Spot],
   leader_length: Size,
+  may_cross: Bool,
 ) -> Bool {
   claim if result { has_gained(old @board, @board, name) } else { identical(self, old self) }
 
   for spot in spots {
     for block in settings {
-      if @try_add(Station(name, block, spot, leader_length)) { return true }
+      added = Station(name, block, spot, leader_length)
+      if not @ink.is_clear(added.box) { continue }
+      if not may_cross and @strikes_a_name(added) { continue }
+      if @add(added) { return true }
     }
   }
 
   false
 }
 
-fn Painter.try_add(edit self, added: Station) -> Bool {
-  claim if result { has_gained(old @board, @board, added.name) } else { identical(self, old self) }
-  claim if added.box.bottom < skyline(old self) and not (old @board).has_name(added.name) { result }
-
-  @ink.is_clear(added.box) and @add(added)
+// A thin line that ran through another name would seem to end there.
+fn Painter.strikes_a_name(self, added: Station) -> Bool {
+  end = added.leader else return false
+  start = page.pixel(added.at)
+  @board.stations.any(other => other.box.is_struck_by(start, end, 1))
 }
 
 fn Painter.add(edit self, added: Station) -> Bool {
+  claim if result { has_gained(old @board, @board, added.name) } else { identical(self, old self) }
+
   if not @board.try_add(added) { return false }
   if added.kind.bar(added.at) is some(bar) { @ink.add_line(bar.from, bar.to) }
   if added.leader is some(end) { @ink.add_line(page.pixel(added.at), end) }

@@ -81,6 +81,14 @@ fn covered(map: Network) -> List<Text> {
       found.push("{named.name} covers a stop's mark")
     }
 
+    if signs.stations.any(
+      other => other.name != named.name
+        and other.leader is some(end)
+        and is_on_line(box, 0.6, page.pixel(other.at), end)
+    ) {
+      found.push("{named.name} covers another's thin line")
+    }
+
     if named.kind is :doormat { continue }  // Its place is in the ground.
     if box.bottom > 0 or (box.left < 0 and box.right > -14 * 24 and box.bottom > -20 * 24) {
       found.push("{named.name} covers the ground or the house")
@@ -90,7 +98,7 @@ fn covered(map: Network) -> List<Text> {
   found
 }
 
-test "no name covers a twig, a ring or the house" (count: Count, rules: Rules) {
+test "no name covers a twig, a mark, a thin line or the house" (count: Count, rules: Rules) {
   expect covered(mixed_network(count, rules)) == []
 }
 
@@ -109,6 +117,10 @@ test "a name keeps off the edge of a numbered ring" { expect covered(everyday_ne
 
 test "a later stop's mark keeps out of an earlier name" {
   expect covered(everyday_network(15)) == []
+}
+
+test "a later thin line keeps out of an earlier name" {
+  expect covered(everyday_network(382)) == []
 }
 
 test "errands that are named after each other's stations still get their own" {

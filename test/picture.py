@@ -281,6 +281,10 @@ def check_clearance(root):
                    0, "a diamond")
     for bar in bars(root):
         keep_clear(filled(bar), 0, "a stop's mark")
+    for (x, y), end in leaders(root):
+        points = center_line(f"M{x} {y}L{end[0]} {end[1]}")
+        # Its end is meant to touch its own name.
+        keep_clear([at for at in points if math.dist(at, end) > 1], 0.6, "a thin line")
 
 
 def check(errands, *options):
@@ -310,5 +314,6 @@ if __name__ == "__main__":
     check(LONG * 10, "--forking=10")
     check(EVERYDAY[:4], "--seed=21")  # A name once covered the edge of a numbered ring.
     check(EVERYDAY[:4], "--seed=15")  # A stop's mark once poked into a name.
+    check(EVERYDAY[:4], "--seed=382")  # A thin line once ran through a name.
     check([f"errand {number}" for number in range(300)])
     assert draw(EVERYDAY, []) == draw(EVERYDAY, [])
