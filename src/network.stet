@@ -22,6 +22,13 @@ pub data Network {
 pub fn build(errands: [Errand], rules: Rules) -> Network {
   require not errands.is_empty()
   claim result.heap.weeds.size == errands.size
+
+  // Line n branches just as the weed that errand n grows.
+  claim every line, errand in errands {
+    result.heap.weeds[line].parents == growth.grow(errand.words, rules).parents
+  }
+
+  claim result.doormat.y == 0 and result.heap.weeds[0].knots.has(result.doormat)
   claim result.interchanges == interchanges.find(result.heap.weeds)
   claim journey.can_be_traced(
     result.journey.legs, result.doormat, result.heap.weeds, result.interchanges,

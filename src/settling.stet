@@ -42,7 +42,9 @@ data Touch { at: Point, support: Support }
 
 // The weeds have to be centered on the origin.
 pub fn pile_up(weeds: [Weed], wind: Dial) -> Heap {
+  // No weed is lost, pruned or swapped for another.
   claim result.weeds.size == weeds.size
+  claim every index, weed in weeds { result.weeds[index].parents == weed.parents }
 
   var site = Site { heap: Heap(), wind }
   for weed in weeds { site.add(site.resting_place(weed)) }
@@ -52,7 +54,7 @@ pub fn pile_up(weeds: [Weed], wind: Dial) -> Heap {
 
 fn Site.add(edit self, take weed: Weed) {
   proved require heap.fits(weed, @heap.weeds)
-  claim @heap.weeds.size == old @heap.weeds.size + 1
+  claim @heap.weeds == old @heap.weeds + [old weed]
 
   for at in weed.knots {
     if @owners.has(at) { @meetings.add(at) } else { @owners[at] = @heap.weeds.size }
@@ -64,7 +66,7 @@ fn Site.add(edit self, take weed: Weed) {
 }
 
 fn Site.resting_place(self, weed: Weed) -> Weed {
-  claim heap.fits(result, @heap.weeds)
+  claim heap.fits(result, @heap.weeds) and result.parents == weed.parents
 
   tumbles = weed.tumbles()
   landings = @landings(tumbles)

@@ -47,3 +47,8 @@ test "a second weed that can't meet the first cleanly on the ground still finds 
     each(Rules { forking: 8, curl: 3, wind: 0 }, Rules { forking: 8, curl: 0, wind: 0, seed: 8 })
   expect heap_of(2, rules).weeds.size == 2
 }
+
+// Of 100,000 heaps, this is the one in which a fourth weed had the fewest places to choose from.
+test "a fourth weed that can hardly continue the chain still finds a place" {
+  expect heap_of(4, Rules { forking: 8, curl: 1, wind: 0, seed: 305427 }).weeds.size == 4
+}

@@ -108,6 +108,8 @@ pub fn Weed.strokes(self) -> List<List<Point>> {
 
 // Returns the eight ways up that a weed can land, turned and flipped about the origin.
 pub fn Weed.tumbles(self) -> List<Weed> {
+  claim every tumble in result { tumble.parents == @parents }
+
   var found = List<Weed>(), turned = copy self
   for _ in 0..4 {
     found.push(turned)
