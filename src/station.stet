@@ -51,6 +51,8 @@ pub type Station {
   } else {
     is_within(@box, farthest_beside(@kind), @at.x * page.cell, -@at.y * page.cell)
   }
+  // It's never on top of the station.
+  claim not is_within(@box, 7, @at.x * page.cell, -@at.y * page.cell)
   // The box is just large enough for the name.
   claim @box.right - @box.left == @block.width and @box.bottom - @box.top == @block.height
 
