@@ -25,24 +25,41 @@ the map. A hundred errands take half a second, and a thousand about 20 seconds.
 
 ## How sure it is
 
-**Proved**
-- The heap has as many weeds as there are errands.
-- Two weeds have an interchange at a point of the map's grid exactly when both pass through it.
-  That twigs never meet between those points, and that each interchange gets its ring, is only tested.
-- The boxes that hold station names never overlap, and no two names are the same. Each name is
-  clipped to its box when it's drawn, which is only tested.
+The proofs are about the map's layout, and hold for every map that gets drawn. They stop where the
+layout is written out as SVG.
 
-**Checked on every run,** so the program would stop rather than draw a map that breaks these
-- Every weed touches the ground, the roof or an earlier weed somewhere below its center, and has no
-  point under the ground or inside the house.
-- The beetle's journey starts at Doormat, follows the twigs of its lines step by step, and only
-  changes lines at an interchange between them.
+**Proved**
+- There's one weed for each errand, in order, and settling doesn't change how it branches.
+- Each weed is in one piece, and made of single steps that are level, upright or at 45 degrees,
+  however it's turned and moved.
+- Every weed touches the ground, the roof or an earlier weed somewhere below its center. The first
+  stands on the ground, passes through Doormat and leans on the door. Each other touches an earlier one.
+- No part of a twig is under the ground, or inside the house's walls and roof. The chimney isn't counted.
+- Two weeds have an interchange at a point of the map's grid exactly when both pass through it, and
+  their twigs never meet between those points. This takes a twig as a line with no width and sharp bends.
+- The boxes that hold station names never overlap, and no two names are the same.
+- Each name's box is at the end of its thin line, or else within 15 pixels of its station, across
+  and up (22 for Doormat). It's never on top of the station.
+- The search for room for a name that has to appear always ends, with the name on the map.
+
+**Checked on every run,** so the program would stop rather than draw a map that breaks it
+- The beetle's journey starts at Doormat, follows the twigs of its lines with no jump, and only
+  changes lines at an interchange between them. It's proved that a journey that passes the check
+  does all that.
 
 **Only tested**
-- Every weed finds a resting place, and the first leans on the door.
+- A list of errands always gets a map. The program would stop if a weed found no resting place, or
+  if the planner found no way to the sky. Nor is it proved that the loops that grow a weed, plan
+  the journey and number a repeated name come to an end.
 - There are three changes, Open Air is open to the sky, and the directions match the journey.
-- Every line has its three stops, and names keep clear of the twigs.
-- Twigs keep to 45-degree bends, and the same words and options draw the same map.
+- Every line has its three stops, on its own twigs and with its own name.
+- No name covers a twig, a ring, a stop's mark, another's thin line or the house. NOTES.md has the
+  exceptions, for very crowded maps.
+- A weed never touches itself, and has no bend sharper than 45 degrees.
+- The same words and options draw the same map.
+- The SVG shows the layout. Each interchange gets its ring, each name is drawn in its box at its
+  own station, and a stop's mark, a bar in the key and a bar on the card have their line's color.
 
-test/picture.py checks the resting, the interchanges, the journey and the names again, from the SVG
-alone.
+test/picture.py checks the resting, the interchanges, the journey, the names and the colors from
+the SVG alone, on up to 300 errands. It takes the house's outline as given, and nothing checks the
+drawing of the house against that.
