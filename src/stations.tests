@@ -107,11 +107,14 @@ test "no name covers anything in a large, dense heap" {
   expect covered(mixed_network(25, Rules { forking: 10, wind: 10 })) == []
 }
 
-fn everyday_network(seed: Int) -> Network {
-  network_for(["go to the post office", "call the dentist", "bank", "return library books"], Rules {
-    seed,
-  })
-}
+const everyday: List<Str> = [
+  "go to the post office",
+  "call the dentist",
+  "bank",
+  "return library books",
+]
+
+fn everyday_network(seed: Int) -> Network { network_for(everyday, Rules { seed }) }
 
 test "a name keeps off the edge of a numbered ring" { expect covered(everyday_network(21)) == [] }
 
@@ -121,6 +124,22 @@ test "a later stop's mark keeps out of an earlier name" {
 
 test "a later thin line keeps out of an earlier name" {
   expect covered(everyday_network(382)) == []
+}
+
+test "the thin line from a change doesn't run through another ring" {
+  map = network_for(everyday, Rules { wind: 6, forking: 5, curl: 0, seed: 97 })
+  change = sign(map).stations.first_where(named => named.kind == :change(2)) else panic("no badge")
+  end = change.leader else page.pixel(change.at)
+  for place in map.interchanges.filter(place => place.at != change.at) {
+    expect not page.pixel(place.at).square(6).is_struck_by(page.pixel(change.at), end, 0)
+  }
+}
+
+test "a name isn't nearer to another ring than to its own station" {
+  map = everyday_network(31)
+  for named in sign(map).stations {
+    expect not map.interchanges.any(place => is_within(named.box, 11.0, page.pixel(place.at)))
+  }
 }
 
 test "errands that are named after each other's stations still get their own" {
