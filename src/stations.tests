@@ -34,10 +34,14 @@ fn mixed_network(count: Int, rules: Rules) -> Network {
   network_for(List.filled_by(count, number => places[number % places.size][..]), rules)
 }
 
-fn is_within(box: page.Box, radius: F64, at: page.Pixel) -> Bool {
+fn squared_gap(box: page.Box, at: page.Pixel) -> Int {
   across = max(max(box.left - at.x, at.x - box.right), 0)
   down = max(max(box.top - at.y, at.y - box.bottom), 0)
-  F64(across * across + down * down) <= radius * radius
+  across * across + down * down
+}
+
+fn is_within(box: page.Box, radius: F64, at: page.Pixel) -> Bool {
+  F64(squared_gap(box, at)) <= radius * radius
 }
 
 // Tries each pixel from one end to the other.
@@ -105,6 +109,40 @@ test "no name covers a twig, a mark, a thin line or the house" (count: Count, ru
 test "no name covers anything in a large, dense heap" {
   set_time_limit(120s)
   expect covered(mixed_network(25, Rules { forking: 10, wind: 10 })) == []
+}
+
+// Returns the names that a reader could give to the wrong station, including an unnamed ring.
+fn misread(map: Network) -> List<Text> {
+  var found = List<Text>()
+  signs = sign(map)
+  marked = signs.stations.map(other => other.at) + map.interchanges.map(place => place.at)
+  for named in signs.stations {
+    own = page.pixel(named.at)
+    for other in marked.filter(at => at != named.at).map(at => page.pixel(at)) {
+      if named.leader is some(end) {
+        if is_on_line(other.square(0), 8.0, own, end) {
+          found.push("{named.name} is tied to another station too")
+        }
+
+        if is_within(named.box, 12.0, other) {
+          found.push("{named.name} is beside another station")
+        }
+      } else if squared_gap(named.box, other) <= squared_gap(named.box, own) {
+        found.push("{named.name} is as near to another station")
+      }
+    }
+  }
+
+  found
+}
+
+test "each name can only be read as its own station's" (count: Count, rules: Rules) {
+  expect misread(mixed_network(count, rules)) == []
+}
+
+test "no name can be misread in a large, dense heap" {
+  set_time_limit(120s)
+  expect misread(mixed_network(25, Rules { forking: 10, wind: 10 })) == []
 }
 
 const everyday: List<Str> = [
