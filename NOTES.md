@@ -12,7 +12,8 @@
 4. I can trace the beetle's journey with a finger, from Doormat to Open Air, and it only changes
    lines at interchanges.
 5. Station names never overlap, and no two stations have the same name. Each is beside its own
-   station or at the end of its thin line, and never covers a twig, a ring or the house.
+   station or at the end of its thin line, can't be taken for another station's, and never covers
+   a twig, a ring or the house.
 6. Twigs only run level, upright or at 45 degrees, and never go through the house or the ground.
 7. A stop's mark, a line's bar in the key and a leg's bar on the card have that line's color.
 8. A list of errands always gets a map.
@@ -23,11 +24,12 @@
 - A name that's taken becomes "Bank Again", then "Bank 3". A repeated errand gets its own line.
 - Every line stops at its errand, at Tomorrow and at Eventually. Up to four more stops, and the
   names of interchanges where the beetle doesn't change, only appear where they fit.
-- A name that has to appear, and has no room beside its station, is tied to it by a thin line. That
-  only crosses another name if no line of up to 100 grid steps could miss them all. If there's no
-  room at all within that reach, the name goes straight up until there is.
-- Stops are on tips and straight stretches, where their marks touch no name. A line that has no such
-  place left for one of its three stops gets it at the point that's farthest from other stations.
+- A name that has to appear, and has no room beside its station, is tied to it by a thin line of up
+  to 100 grid steps. Only if there's no other way may the name or its line pass another station,
+  and only if that fails too may the line cross another name. If there's no room at all within that
+  reach, the name goes straight up until there is.
+- Stops are on tips and straight stretches, away from other stations' names and thin lines. A line
+  that has no such place left for one of its three stops gets it at its roomiest point.
 - The first 372 lines have different colors, and after that the colors come round again.
 - The wind blows from the right. A weed settles on the ground or in a hollow, and only perches on
   one other weed when it has no such place. Every weed can be reached from Doormat.

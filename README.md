@@ -53,7 +53,8 @@ layout is written out as SVG.
   the journey and number a repeated name come to an end.
 - There are three changes, Open Air is open to the sky, and the directions match the journey.
 - Every line has its three stops, on its own twigs and with its own name.
-- No name covers a twig, a ring, a stop's mark, another's thin line or the house. NOTES.md has the
+- No name covers a twig, a ring, a stop's mark, another's thin line or the house. None is as near
+  to another station as to its own, and no thin line runs through another station. NOTES.md has the
   exceptions, for very crowded maps.
 - A weed never touches itself, and has no bend sharper than 45 degrees.
 - The same words and options draw the same map.

@@ -17,6 +17,7 @@ pub data Spot { at: Point, kind: Kind, side: Heading }
 
 const tick_length = 10
 const terminus_reach = 8  // From the line to either end of the bar across it.
+const ring_radius = 8
 
 // A stop's mark, which is a short piece of its line's color.
 pub data Bar { line: Size, from: Pixel, to: Pixel }
@@ -95,4 +96,19 @@ pub fn Station.new(name: Str, block: Block, spot: Spot, leader_length: Size) -> 
     align,
     box: Box { left, top, right: left + block.width, bottom: top + block.height },
   }
+}
+
+// Whether a reader could take the name for that of another station, at this point.
+pub fn Station.seems_to_name(self, other: Point) -> Bool {
+  is_beside = @box.is_closer_than(name_gap(@kind) + 1, page.pixel(other))
+  (is_beside and other != @at) or @leads_through(other)
+}
+
+// Whether the thin line runs through another station, at this point.
+pub fn Station.leads_through(self, other: Point) -> Bool {
+  other != @at and @leader_strikes(page.pixel(other).square(ring_radius))
+}
+
+pub fn Station.leader_strikes(self, box: Box) -> Bool {
+  @leader is some(end) and box.is_struck_by(page.pixel(@at), end, 1)
 }

@@ -38,11 +38,19 @@ const sides: List<Heading> = [
   :south_west,
 ]
 
-type Painter { board: Board, ink: Ink }
+// What a name may do to find room. One that has to appear tries each of these in turn.
+table Leeway   | may_pass_stations: Bool | may_cross_names: Bool {
+  strict       | false                   | false
+  past_station | true                    | false
+  through_name | true                    | true
+}
+
+// `marked` has the point of every station so far, whether or not it has a name.
+type Painter { board: Board, ink: Ink, marked: Set<Point> }
 
 pub fn sign(map: Network) -> Board {
-  var painter = Painter { board: Board(), ink: Ink(map.heap.weeds) }
   rings = map.interchanges.map(place => place.at) + [map.doormat, map.journey.open_air()]
+  var painter = Painter { board: Board(), ink: Ink(map.heap.weeds), marked: Set.of(rings) }
   for at in rings { painter.ink.add_ring(at) }
   for at in map.journey.changes() { painter.ink.add_badge(at) }
   painter.sign_journey(map)
@@ -139,8 +147,10 @@ fn Painter.stop_spots(self, weed: Weed, line: Size, free: [Point]) -> List<Spot>
 
   around = page.pixel(weed.center).square((growth.max_reach + 1) * page.cell)
   nearby =
-    @board.stations.filter_map(other => if other.box.is_near(around) { other.box } else { none })
-  spots.retain(spot => not nearby.any(box => would_poke(spot, box)))
+    @board.stations.filter(other => other.box.is_near(around) or other.leader_strikes(around))
+  spots.retain(
+    spot => not nearby.any(other => would_poke(spot, other.box) or other.seems_to_name(spot.at))
+  )
   spots.sorted_by(spot => {
     gap = stops.map(stop => stop.at.squared_distance(spot.at)).min()
       else (200 - weed.center.squared_distance(spot.at))
@@ -156,10 +166,11 @@ fn would_poke(spot: Spot, name: Box) -> Bool {
 // A line with no tip or straight stretch left gets its stop at the knot that has the most room.
 fn Painter.last_resort(self, map: Network, line: Size) -> Spot {
   weed = map.heap.weeds[line]
-  taken = @board.stations.map(other => other.at) + map.interchanges.map(place => place.at)
+  taken = @marked.keys()
   at = weed.knots.max_by(knot => {
     room = taken.map(other => other.squared_distance(knot)).min() else 0
-    (room > 0, not is_on_surface(knot), room)
+    is_mistakable = @board.stations.any(other => other.seems_to_name(knot))
+    (room > 0, not is_on_surface(knot), not is_mistakable, room)
   }) else panic("a weed has a root")
 
   side = sides.first_where(each_side => not weed.knots.has(at.step(each_side))) else :north
@@ -172,7 +183,7 @@ fn Painter.unused(self, name: Str) -> Text { names.unused(name, wanted => @board
 
 // Adds a station at the first spot that has room for its name beside it, if there's one.
 fn Painter.offer(edit self, name: Str, style: Style, spots: [Spot]) -> Bool {
-  @try_spots(name, style.settings(name), spots, 0, may_cross: false)
+  @try_spots(name, style.settings(name), spots, 0, :strict)
 }
 
 // Adds a station at one of the spots, however far away its name has to go.
@@ -189,29 +200,28 @@ spec fn has_gained(before: Board, after: Board, name: Str) -> Bool {
     and after.stations[before.stations.size].name == name
 }
 
-// Tries longer and longer thin lines: first those that miss the other names, and then any. If none
-// will do, the name goes straight up, since there's always room in the sky.
+// Tries longer and longer thin lines, with more and more leeway. If none will do, the name goes
+// straight up, since there's always room in the sky.
 fn Painter.reach_out(edit self, name: Str, settings: [Block], spots: [Spot]) {
   proved require not settings.is_empty(), not spots.is_empty(), not @board.has_name(name)
   claim terminates
   claim has_gained(old @board, @board, name)
 
-  var unblocked = copy spots
-  for length in 0..=longest_leader by leader_growth {
+  for leeway in Leeway.all {
     invariant identical(self, old self)
 
-    if @try_spots(name, settings, unblocked, length, may_cross: false) { return }
+    var unblocked = copy spots
+    for length in 0..=longest_leader by leader_growth {
+      invariant identical(self, old self)
 
-    // A line that's blocked stays so as it grows. It's slow to ask, so this only does now and then.
-    if length > 0 and length % (20 * leader_growth) == 0 {
-      unblocked.retain(spot => not @strikes_a_name(Station(name, settings[0], spot, length)))
+      if @try_spots(name, settings, unblocked, length, leeway) { return }
+
+      // A line that's blocked stays so as it grows. It's slow to ask, so this only does now and
+      // then.
+      if length > 0 and length % (20 * leader_growth) == 0 {
+        unblocked.retain(spot => not @is_blocked(Station(name, settings[0], spot, length), leeway))
+      }
     }
-  }
-
-  for length in 0..=longest_leader by leader_growth {
-    invariant identical(self, old self)
-
-    if @try_spots(name, settings, spots, length, may_cross: true) { return }
   }
 
   skyward = Spot { ..spots[0], side: :north }
@@ -237,7 +247,7 @@ fn Painter.try_spots(
   settings: [Block],
   spots: [Spot],
   leader_length: Size,
-  may_cross: Bool,
+  leeway: Leeway,
 ) -> Bool {
   claim if result { has_gained(old @board, @board, name) } else { identical(self, old self) }
 
@@ -245,7 +255,8 @@ fn Painter.try_spots(
     for block in settings {
       added = Station(name, block, spot, leader_length)
       if not @ink.is_clear(added.box) { continue }
-      if not may_cross and @strikes_a_name(added) { continue }
+      if @is_blocked(added, leeway) { continue }
+      if not leeway.may_pass_stations and @marked.any(at => added.seems_to_name(at)) { continue }
       if @add(added) { return true }
     }
   }
@@ -253,17 +264,20 @@ fn Painter.try_spots(
   false
 }
 
-// A thin line that ran through another name would seem to end there.
-fn Painter.strikes_a_name(self, added: Station) -> Bool {
-  end = added.leader else return false
-  start = page.pixel(added.at)
-  @board.stations.any(other => other.box.is_struck_by(start, end, 1))
+// A thin line that ran through another station would seem to start there, and one that ran through
+// another name would seem to end there.
+fn Painter.is_blocked(self, added: Station, leeway: Leeway) -> Bool {
+  if added.leader is none { return false }
+  (not leeway.may_pass_stations and @marked.any(at => added.leads_through(at)))
+    or (not leeway.may_cross_names
+      and @board.stations.any(other => added.leader_strikes(other.box)))
 }
 
 fn Painter.add(edit self, added: Station) -> Bool {
   claim if result { has_gained(old @board, @board, added.name) } else { identical(self, old self) }
 
   if not @board.try_add(added) { return false }
+  @marked.add(added.at)
   if added.kind.bar(added.at) is some(bar) { @ink.add_line(bar.from, bar.to) }
   if added.leader is some(end) { @ink.add_line(page.pixel(added.at), end) }
   true

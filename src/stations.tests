@@ -193,7 +193,13 @@ test "any words can be signed" (line: Text) {
   expect sign(network.build([errand, errand], Rules {})).stations.size >= 9
 }
 
-fn blank_painter(map: Network) -> Painter { Painter { board: Board(), ink: Ink(map.heap.weeds) } }
+fn blank_painter(map: Network) -> Painter {
+  Painter {
+    board: Board(),
+    ink: Ink(map.heap.weeds),
+    marked: Set.of(map.interchanges.map(place => place.at)),
+  }
+}
 
 test "a line with no free spot still gets its three stops" (count: Count, rules: Rules) {
   map = network_of(count, rules)
