@@ -287,6 +287,16 @@ def check_clearance(root):
         keep_clear([at for at in points if math.dist(at, end) > 1], 0.6, "a thin line")
 
 
+def corner(panel):
+    return tuple(map(int, re.fullmatch(r"translate\((-?\d+) (-?\d+)\)", panel.get("transform")).groups()))
+
+
+def check_wide_key():
+    root = ElementTree.fromstring(draw(["स्त्री" * 20], []))
+    key, card = with_id(root, "notices"), with_id(root, "directions")
+    assert corner(key)[0] + box(key.find(SVG + "svg"))[2] < corner(card)[0], "the card hides the key"
+
+
 def check(errands, *options):
     print(len(errands), "errands", *options, flush=True)
     root = ElementTree.fromstring(draw(errands, options))
@@ -306,6 +316,7 @@ def check(errands, *options):
 
 
 if __name__ == "__main__":
+    check_wide_key()
     for count in range(1, len(EVERYDAY) + 1):
         check(EVERYDAY[:count], f"--seed={count}")
     for wind, forking, curl in itertools.product([0, 5, 10], repeat=3):
