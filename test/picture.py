@@ -291,10 +291,24 @@ def corner(panel):
     return tuple(map(int, re.fullmatch(r"translate\((-?\d+) (-?\d+)\)", panel.get("transform")).groups()))
 
 
-def check_wide_key():
-    root = ElementTree.fromstring(draw(["स्त्री" * 20], []))
+def check_panels(root):
+    """Each piece of text in the key or on the card is on the sheet, and has its place to itself."""
+    def on_sheet(panel, area):
+        x, y = corner(panel)
+        return area[0] + x, area[1] + y, area[2] + x, area[3] + y
+
+    def holds(outer, inner):
+        return outer[0] <= inner[0] and outer[1] <= inner[1] and inner[2] <= outer[2] and inner[3] <= outer[3]
+
+    left, top, width, height = map(int, root.get("viewBox").split())
     key, card = with_id(root, "notices"), with_id(root, "directions")
-    assert corner(key)[0] + box(key.find(SVG + "svg"))[2] < corner(card)[0], "the card hides the key"
+    frame = card.find(SVG + "rect")
+    card_area = 0, 0, int(frame.get("width")), int(frame.get("height"))
+    assert all(holds(card_area, box(step)) for step in card.findall(SVG + "svg")), "a step is off the card"
+    areas = [on_sheet(key, box(text)) for text in key.iter(SVG + "svg")] + [on_sheet(card, card_area)]
+    assert all(holds((left, top, left + width, top + height), area) for area in areas), "a panel is off the sheet"
+    for a, b in itertools.combinations(areas, 2):
+        assert a[2] <= b[0] or b[2] <= a[0] or a[3] <= b[1] or b[3] <= a[1], "part of the key is hidden"
 
 
 def check(errands, *options):
@@ -313,15 +327,17 @@ def check(errands, *options):
                + check_stops(root, weeds, colors, line_names))
     check_names(root)
     check_clearance(root)
+    check_panels(root)
 
 
 if __name__ == "__main__":
-    check_wide_key()
     for count in range(1, len(EVERYDAY) + 1):
         check(EVERYDAY[:count], f"--seed={count}")
     for wind, forking, curl in itertools.product([0, 5, 10], repeat=3):
         check(EVERYDAY[:8], f"--wind={wind}", f"--forking={forking}", f"--curl={curl}")
     check(AWKWARD)
+    for errand in AWKWARD + LONG + ["स्त्री" * 20]:  # Alone, each has the narrowest sheet.
+        check([errand])
     check(LONG * 10, "--forking=10")
     check(EVERYDAY[:4], "--seed=21")  # A name once covered the edge of a numbered ring.
     check(EVERYDAY[:4], "--seed=15")  # A stop's mark once poked into a name.
