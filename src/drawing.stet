@@ -15,18 +15,21 @@ import ./stations
 const margin = 70
 const title_height = 110
 const panels_top = 80  // Far enough under the ground to leave room for the doormat's name.
-const narrowest_key = 560
+const panel_gap = 35
+const narrowest_key = 595
 
 pub fn poster(map: Network) -> Text {
   signs = stations.sign(map)
   content = extent(map, signs)
   card = Card(map, signs)
-  left = content.left - margin
-  right = max(content.right + margin, left + card.width() + narrowest_key + 3 * margin)
-  card_left = right - margin - card.width()
-  key = Key(map, card_left - content.left - margin / 2)
+
+  // The key fills the room beside the card, and widens the sheet if even one column won't fit.
+  room = max(content.right - content.left - card.width() - panel_gap, narrowest_key)
+  key = Key(map, room)
+  card_left = content.left + max(room, key.width()) + panel_gap
+  right = card_left + card.width() + margin
   sheet = Box {
-    left,
+    left: content.left - margin,
     top: content.top - title_height - margin,
     right,
     bottom: panels_top + max(card.height(), key.height()) + margin,

@@ -86,6 +86,8 @@ fn chosen_notices(line_names: [Text]) -> List<Text> {
 
 expect Set.of(chosen_notices(List.filled(notices.size, "Bank"))).size == notices.size
 
+pub fn Key.width(self) -> Int { @columns * @column_width }
+
 pub fn Key.height(self) -> Int { entries_top + @entries.size.ceil_div(@columns) * @row_height }
 
 pub fn Key.drawn_at(self, corner: Pixel) -> Html {
