@@ -3,6 +3,7 @@ const plain = Style { size: 10 }
 expect plain.width("Mill") == 15
 expect plain.width("Café") == plain.width("Cafe")
 expect plain.width("郵便局") == 30
+expect plain.width("👨\u{200d}👩\u{200d}👧\u{200d}👦 Picnic") == plain.width("🛒 Picnic")
 expect plain.settings("Post Office Eventually").map(block => block.rows.size) == [1, 2, 3]
 expect plain.wrapped("Bank If Dry", 35).rows == ["Bank", "If Dry"]
 
