@@ -22,13 +22,18 @@ const ascii_widths: List<Int> = [
   556, 556, 333, 500, 278, 556, 500, 722, 500, 500, 500, 334, 260, 334, 584,
 ]
 
-fn char_width(c: Char) -> Int {
-  if c is ' '..='~' { ascii_widths[Int(c) - 32] } else { [0, 600, 1000][unicode.char_width(c)] }
+// A glyph is what a reader takes for one character, such as an emoji or a letter with its accents.
+fn glyph_width(glyph: Str) -> Int {
+  match unicode.display_width(glyph) {
+    1 if glyph[0] is ' '..='~' => ascii_widths[Int(glyph[0]) - 32]
+    1 => 600
+    columns => 500 * columns
+  }
 }
 
 pub fn Style.width(self, text: Str) -> Int {
   var total = 0
-  for c in unicode.nfd(text).chars { total += char_width(c) }
+  for glyph in unicode.graphemes(unicode.nfd(text)) { total += glyph_width(glyph) }
   (total * @size * if @is_bold { 107 } else { 100 }).ceil_div(100_000)
 }
 
