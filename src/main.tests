@@ -1,3 +1,4 @@
+import system
 import server/scenarios { CommandResult, run_command }
 
 fn with_tool(scene: fn()) { scenarios.run(main, autostart: false, scene) }
@@ -36,6 +37,15 @@ test "mistakes are refused" with scenarios {
 
     too_windy = run_command("bank --wind 11")
     expect too_windy.exit_code == 2 and too_windy.stderr.contains("0 to 10")
+  })
+}
+
+test "an errand that isn't UTF-8 is refused, wherever it comes from" with scenarios {
+  latin_1 = concat(["caf", [u8(0xe9)], "s"])
+  with_tool(() => {
+    expect run_command("", input: latin_1).exit_code == 2
+    expect run_command("bank {system.decode_file_name(latin_1)}")
+      == CommandResult { exit_code: 2, stderr: "doormat: an errand isn't UTF-8 text\n" }
   })
 }
 
