@@ -1,5 +1,6 @@
 import cli
 import io
+import system
 import ./drawing
 import ./errands
 import ./growth { Dial, Rules }
@@ -28,7 +29,12 @@ fn read_lines() -> List<Text> {
 
 fn main() -> u8 {
   options = cli.read<Options>("doormat") catch e { return cli.report(e) }
-  var lines = copy options.errands
+  var lines = List<Text>()
+  for argument in options.errands {
+    typed = system.raw_name_bytes(argument).into_text()
+    lines.push(typed else return io.report(2, "doormat: an errand isn't UTF-8 text"))
+  }
+
   if lines.is_empty() {
     lines = read_lines() catch e { return io.report(2, "doormat: {e}") }
   }
