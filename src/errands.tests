@@ -7,6 +7,9 @@ expect read("épicerie")?.place == "Épicerie"
 expect read("supercalifragilisticexpialidocious")?.place == "Supercalifragilisti…"
 expect read("bank\u{0}\u{ffff}run")?.place == "Bank Run"
 expect read(" \t ") is none
+expect read("den\u{ad}tist")?.place == "Dentist"  // It has a soft hyphen.
+expect read("\u{200d}") is none
+expect read("\u{f8ff}")?.place == "\u{f8ff}"  // Some fonts have a logo here.
 
 // Case and spacing don't change the weed.
 expect read("  Post   OFFICE ")?.words == "post office"
