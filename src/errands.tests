@@ -19,3 +19,41 @@ test "a place name is never blank or too long" (line: Text) {
     expect 1 <= unicode.grapheme_count(errand.place) <= longest_place
   }
 }
+
+// Every character that's meant to be invisible.
+fn invisibles() -> List<Char> {
+  List
+    .filled_by(0xe1000, code => u32(code))
+    .filter_map(code => Char.of(code))
+    .filter(c => unicode.is_default_ignorable(c))
+}
+
+fn as_seen(text: Str) -> Text {
+  text.chars.filter(c => not unicode.is_default_ignorable(c)).map(c => "{c}").join("")
+}
+
+test "what doesn't show is no errand, no word, and no break in a word" {
+  for hidden in invisibles() {
+    expect read(" {hidden} {hidden}{hidden}") is none
+    expect read("{hidden} go to the bank {hidden}") == read("go to the bank")
+
+    // A zero-width space is how Thai and some other scripts part their words.
+    seen = if hidden == '\u{200b}' { "Den Tist" } else { "Dentist" }
+    expect read("den{hidden}tist").map(errand => as_seen(errand.place)) == seen
+  }
+}
+
+test "any character that shows is an errand" (c: Char) {
+  is_hidden = c.is_space() or unicode.is_default_ignorable(c) or unicode.char_width(c) == 0
+  expect (read("{c}") is none) == (is_hidden or c is '\u{fffe}' | '\u{ffff}')
+}
+
+test "what joins or varies letters and emoji is kept" {
+  word = each(
+    "می\u{200c}روم",
+    "👩\u{200d}🚀",
+    "❤\u{fe0f}",
+    "🏴\u{e0067}\u{e0062}\u{e0073}\u{e0063}\u{e0074}\u{e007f}",
+  )
+  expect read(word)?.place == word
+}
