@@ -19,11 +19,12 @@ const articles: List<Text> = ["a", "an", "my", "some", "that", "the"]
 // Words that stay in lower case, and that a shortened name can't end with.
 const joiners: List<Text> = ["about", "and", "at", "for", "from", "in", "of", "on", "to", "with"]
 
-// Returns none for a line with nothing on it.
+// Returns none for a line with nothing to see on it.
 pub fn read(line: Str) -> Errand? {
   var words = List<Text>()
-  for word in unicode.split_where(line, c => c.is_space() or not is_drawable(c)) {
-    if not word.is_empty() { words.push(unicode.nfc(word)) }
+  for typed in unicode.split_where(line, is_gap) {
+    word = unicode.split_where(typed, is_layout_hint).join("")
+    if word.chars.any(is_visible) { words.push(unicode.nfc(word)) }
   }
 
   if words.size > 1 and ["-", "*", "•"].any(bullet => words[0] == bullet) { _ = words.remove(0) }
@@ -31,9 +32,22 @@ pub fn read(line: Str) -> Errand? {
   Errand { words: unicode.lower(words.join(" ")), place: place_name(words) }
 }
 
-// XML can't hold most control characters, and the others could reorder a label. Joiners are part
-// of some scripts' spelling.
-fn is_drawable(c: Char) -> Bool { unicode.is_printable(c) or c is '\u{200c}' | '\u{200d}' }
+// XML can't hold most control characters, or the last two here, so they count as spaces.
+fn is_gap(c: Char) -> Bool {
+  c.is_space() or unicode.category(c) == :control or c is '\u{200b}' | '\u{fffe}' | '\u{ffff}'
+}
+
+// These hyphenate or reorder text, and are left out. Joiners and tags stay, since they're part of
+// the spelling of some scripts and emoji.
+fn is_layout_hint(c: Char) -> Bool {
+  unicode.category(c) == :format
+    and unicode.is_default_ignorable(c)
+    and c is not '\u{200c}' | '\u{200d}' | '\u{e0020}'..='\u{e007f}'
+}
+
+fn is_visible(c: Char) -> Bool {
+  unicode.char_width(c) > 0 and not unicode.is_default_ignorable(c)
+}
 
 fn place_name(words: [Text]) -> Text {
   start = words.find_where(word => not is_among(openers, word)) else 0

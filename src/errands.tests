@@ -8,6 +8,7 @@ expect read("supercalifragilisticexpialidocious")?.place == "Supercalifragilisti
 expect read("bank\u{0}\u{ffff}run")?.place == "Bank Run"
 expect read(" \t ") is none
 expect read("den\u{ad}tist")?.place == "Dentist"  // It has a soft hyphen.
+expect read("\u{202e}bank")?.place == "Bank"      // That would turn a whole label around.
 expect read("\u{200d}") is none
 expect read("\u{f8ff}")?.place == "\u{f8ff}"  // Some fonts have a logo here.
 

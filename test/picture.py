@@ -15,7 +15,7 @@ EVERYDAY = ["go to the post office", "call the dentist", "bank", "return library
             "bottle bank", "dry cleaning", "vet", "pay the gas bill", "haircut", "mow the lawn"]
 LONG = ["return library books", "W" * 20, "mmmmmm mmmmmm mmmmmm", "郵便局" * 7]
 AWKWARD = ["<svg onload='x'> & \"co\"", "bank", "bank", "Doormat", "open air", "W" * 500, "郵便局",
-           "a\x01b\ufffe", "e" + "\u0301" * 40, "مكتب البريد", "\u200d", "👨‍👩‍👧‍👦" * 30, "]]>"]
+           "a\x01b\ufffe", "e" + "\u0301" * 40, "مكتب البريد", "x\u200d", "👨‍👩‍👧‍👦" * 30, "]]>"]
 
 CROSSING = r"\w+ (Cross|Circus|Green|Corner|Park|Junction|End)( Again| \d+)?"
 
@@ -342,5 +342,6 @@ if __name__ == "__main__":
     check(EVERYDAY[:4], "--seed=21")  # A name once covered the edge of a numbered ring.
     check(EVERYDAY[:4], "--seed=15")  # A stop's mark once poked into a name.
     check(EVERYDAY[:4], "--seed=382")  # A thin line once ran through a name.
+    assert draw(["bank", "\u200d"], []) == draw(["bank"], [])
     check([f"errand {number}" for number in range(300)])
     assert draw(EVERYDAY, []) == draw(EVERYDAY, [])
