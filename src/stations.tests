@@ -188,6 +188,12 @@ test "errands that are named after each other's stations still get their own" {
   }
 }
 
+test "names that only differ by what doesn't show are told apart" {
+  map = network_for(["bank", "bank\u{200d}", "bank\u{fe0f} tomorrow"], Rules {})
+  expect map.line_names == ["Bank", "Bank\u{200d} Again", "Bank\u{fe0f} Tomorrow"]
+  expect sign(map).stations.any(station => station.name == "Bank Tomorrow Again")
+}
+
 test "any words can be signed" (line: Text) {
   errand = errands.read(line) else return
   expect sign(network.build([errand, errand], Rules {})).stations.size >= 9
