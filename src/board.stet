@@ -1,17 +1,18 @@
 // The stations whose names have been given a place on the map.
 
 import ./grid { Point }
+import ./names
 import ./page
 import ./station { Station }
 
 pub type Board { pub readonly stations: List<Station> = [] }
-  // No two names overlap or even touch, and no two are the same.
+  // No two names overlap or even touch, and no two read the same.
   claim every later in 0..@stations.size {
     every earlier in 0..later { are_distinct(@stations[earlier], @stations[later]) }
   }
 
 spec fn are_distinct(one: Station, other: Station) -> Bool {
-  one.name != other.name
+  names.look(one.name) != names.look(other.name)
     and (max(one.box.left, other.box.left) > min(one.box.right, other.box.right)
       or max(one.box.top, other.box.top) > min(one.box.bottom, other.box.bottom))
 }

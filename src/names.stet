@@ -1,5 +1,7 @@
 // What the stations are called.
 
+import unicode
+
 pub const doormat = "Doormat"
 pub const open_air = "Open Air"
 
@@ -30,6 +32,11 @@ pub fn interchange(number: Size) -> Text {
   "{distractions[number % distractions.size]} {crossings[number % crossings.size]}"
 }
 
+// What a reader sees of a name. Two names are the same if this is.
+pub fn look(name: Str) -> Text {
+  unicode.nfc(unicode.split_where(name, unicode.is_default_ignorable).join(""))
+}
+
 // Returns the name, or the first variation on it that isn't taken.
 pub fn unused(name: Str, is_taken: fn(Str) -> Bool) -> Text {
   if not is_taken(name) { return name }
@@ -41,6 +48,11 @@ pub fn unused(name: Str, is_taken: fn(Str) -> Bool) -> Text {
 
 // Gives each line a different name, which isn't that of either end of the journey.
 pub fn lines(places: [Text]) -> List<Text> {
+  claim result.size == places.size
+  claim every later in 0..result.size {
+    every earlier in 0..later { look(result[earlier]) != look(result[later]) }
+  }
+
   var taken = Set<Text>(), found = List<Text>()
   taken.add(doormat)
   taken.add(open_air)
