@@ -23,6 +23,7 @@
   characters. Case, spacing and a leading bullet don't change the weed's shape. Lines and words with
   nothing to see are skipped, and soft hyphens and marks that change the text's direction are dropped.
 - A name that's taken becomes "Bank Again", then "Bank 3". A repeated errand gets its own line.
+  Names are compared without their invisible characters, but "Bank" and "BANK" are two names.
 - Every line stops at its errand, at Tomorrow and at Eventually. Up to four more stops, and the
   names of interchanges where the beetle doesn't change, only appear where they fit.
 - A name that has to appear, and has no room beside its station, is tied to it by a thin line of up

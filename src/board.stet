@@ -5,7 +5,10 @@ import ./names
 import ./page
 import ./station { Station }
 
-pub type Board { pub readonly stations: List<Station> = [] }
+// `looks` has each station's name as it reads, which is slow to work out.
+pub type Board { pub readonly stations: List<Station> = [], looks: List<Text> = [] }
+  claim @looks.size == @stations.size
+  claim every index, named in @stations { @looks[index] == names.look(named.name) }
   // No two names overlap or even touch, and no two read the same.
   claim every later in 0..@stations.size {
     every earlier in 0..later { are_distinct(@stations[earlier], @stations[later]) }
@@ -19,7 +22,7 @@ spec fn are_distinct(one: Station, other: Station) -> Bool {
 
 pub fn Board.new() -> Board { Board {} }
 
-pub fn Board.has_name(self, name: Str) -> Bool { @stations.any(other => other.name == name) }
+pub fn Board.has_name(self, name: Str) -> Bool { @looks.has(names.look(name)) }
 
 pub fn Board.name_at(self, at: Point) -> Text {
   (@stations.first_where(other => other.at == at) else panic("there's a station here")).name
@@ -39,5 +42,6 @@ pub fn Board.try_add(edit self, added: Station) -> Bool {
 
   if @stations.any(other => other.box.is_near(added.box)) or @has_name(added.name) { return false }
   @stations.push(added)
+  @looks.push(names.look(added.name))
   true
 }

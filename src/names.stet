@@ -34,6 +34,7 @@ pub fn interchange(number: Size) -> Text {
 
 // What a reader sees of a name. Two names are the same if this is.
 pub fn look(name: Str) -> Text {
+  if name.is_ascii() { return name }
   unicode.nfc(unicode.split_where(name, unicode.is_default_ignorable).join(""))
 }
 
@@ -54,11 +55,13 @@ pub fn lines(places: [Text]) -> List<Text> {
   }
 
   var taken = Set<Text>(), found = List<Text>()
-  taken.add(doormat)
-  taken.add(open_air)
+  taken.add(look(doormat))
+  taken.add(look(open_air))
   for place in places {
-    name = unused(place, wanted => taken.has(wanted))
-    taken.add(name)
+    invariant every name in found { taken.has(look(name)) }
+
+    name = unused(place, wanted => taken.has(look(wanted)))
+    taken.add(look(name))
     found.push(name)
   }
 

@@ -86,7 +86,7 @@ fn Painter.sign_journey(edit self, map: Network) {
   for index, at in map.journey.changes() {
     name = names.unused(
       names.interchange(index),
-      wanted => map.line_names.has(wanted) or @board.has_name(wanted),
+      wanted => map.line_names.any(line => names.look(line) == wanted) or @board.has_name(wanted),
     )
     @insist(name, change_style, all_around(at, :change(index + 1)))
   }
@@ -179,7 +179,11 @@ fn Painter.last_resort(self, map: Network, line: Size) -> Spot {
 
 fn all_around(at: Point, kind: Kind) -> List<Spot> { sides.map(side => Spot { at, kind, side }) }
 
-fn Painter.unused(self, name: Str) -> Text { names.unused(name, wanted => @board.has_name(wanted)) }
+fn Painter.unused(self, name: Str) -> Text {
+  claim not @board.has_name(result)
+
+  names.unused(name, wanted => @board.has_name(wanted))
+}
 
 // Adds a station at the first spot that has room for its name beside it, if there's one.
 fn Painter.offer(edit self, name: Str, style: Style, spots: [Spot]) -> Bool {
