@@ -14,6 +14,8 @@ expect read("\u{f8ff}")?.place == "\u{f8ff}"  // Some fonts have a logo here.
 
 // Case and spacing don't change the weed.
 expect read("  Post   OFFICE ")?.words == "post office"
+expect read("HAUPTSTRASSE")?.words == read("Hauptstraße")?.words
+expect read("+ go to the bank") == read("go to the bank")
 
 test "a place name is never blank or too long" (line: Text) {
   if read(line) is some(errand) {
