@@ -17,6 +17,21 @@ expect read("  Post   OFFICE ")?.words == "post office"
 expect read("HAUPTSTRASSE")?.words == read("Hauptstraße")?.words
 expect read("+ go to the bank") == read("go to the bank")
 
+test "no letter's case changes the weed" {
+  for code in 0..0x2_0000 {
+    c = Char.of(u32(code)) else continue
+
+    // The capital of Turkish's dotless i is the same I that's the capital of i.
+    if not unicode.is_lower(c) or c == 'ı' { continue }
+    expect read(unicode.upper("a{c}"))?.words == read("a{c}")?.words
+  }
+}
+
+test "the bullets of Markdown, mail and word processors are dropped" {
+  bullet = each("-", "*", "+", "•", "◦", "▪", "●", "○", "■", "‣", "⁃", "·", "–", "—")
+  expect read("  {bullet}{each(" ", "\t")}go to the bank") == read("go to the bank")
+}
+
 test "a place name is never blank or too long" (line: Text) {
   if read(line) is some(errand) {
     expect 1 <= unicode.grapheme_count(errand.place) <= longest_place
