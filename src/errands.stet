@@ -7,6 +7,8 @@ pub data Errand { words: Text, place: Text }
 
 const longest_place = 20  // In characters. A longer name wouldn't fit among the twigs.
 
+const bullets: List<Text> = ["-", "*", "+", "•", "◦", "▪", "●", "○", "■", "‣", "⁃", "·", "–", "—"]
+
 // Words that get an errand going, but aren't the name of anywhere.
 const openers: List<Text> = [
   "a", "an", "at", "by", "go", "i", "in", "into", "must", "need", "nip", "pop", "really",
@@ -27,9 +29,9 @@ pub fn read(line: Str) -> Errand? {
     if word.chars.any(is_visible) { words.push(unicode.nfc(word)) }
   }
 
-  if words.size > 1 and ["-", "*", "•"].any(bullet => words[0] == bullet) { _ = words.remove(0) }
+  if words.size > 1 and bullets.has(words[0]) { _ = words.remove(0) }
   if words.is_empty() { return none }
-  Errand { words: unicode.lower(words.join(" ")), place: place_name(words) }
+  Errand { words: unicode.name_key(words.join(" ")), place: place_name(words) }
 }
 
 // XML can't hold most control characters, or the last two here, so they count as spaces.
