@@ -15,7 +15,7 @@ const openers: List<Text> = [
   "remember", "round", "should", "the", "to", "visit",
 ]
 
-// Words that are left out wherever they are.
+// Words that are left out, unless they begin the name.
 const articles: List<Text> = ["a", "an", "my", "some", "that", "the"]
 
 // Words that stay in lower case, and that a shortened name can't end with.

@@ -100,8 +100,12 @@ pub fn Station.new(name: Str, block: Block, spot: Spot, leader_length: Size) -> 
 
 // Whether a reader could take the name for that of another station, at this point.
 pub fn Station.seems_to_name(self, other: Point) -> Bool {
-  is_beside = @box.is_closer_than(name_gap(@kind) + 1, page.pixel(other))
-  (is_beside and other != @at) or @leads_through(other)
+  @is_named_beside(other) or @leads_through(other)
+}
+
+// Whether the name is as near to another station, at this point, as it would be to its own.
+pub fn Station.is_named_beside(self, other: Point) -> Bool {
+  other != @at and @box.is_closer_than(name_gap(@kind) + 1, page.pixel(other))
 }
 
 // Whether the thin line runs through another station, at this point.

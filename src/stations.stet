@@ -220,8 +220,7 @@ fn Painter.reach_out(edit self, name: Str, settings: [Block], spots: [Spot]) {
 
       if @try_spots(name, settings, unblocked, length, leeway) { return }
 
-      // A line that's blocked stays so as it grows. It's slow to ask, so this only does now and
-      // then.
+      // A line that's blocked stays so as it grows. Asking is slow, so it's only done now and then.
       if length > 0 and length % (20 * leader_growth) == 0 {
         unblocked.retain(spot => not @is_blocked(Station(name, settings[0], spot, length), leeway))
       }
@@ -260,7 +259,7 @@ fn Painter.try_spots(
       added = Station(name, block, spot, leader_length)
       if not @ink.is_clear(added.box) { continue }
       if @is_blocked(added, leeway) { continue }
-      if not leeway.may_pass_stations and @marked.any(at => added.seems_to_name(at)) { continue }
+      if not leeway.may_pass_stations and @marked.any(at => added.is_named_beside(at)) { continue }
       if @add(added) { return true }
     }
   }
