@@ -28,6 +28,14 @@ pub fn build(errands: [Errand], rules: Rules) -> Network {
     result.heap.weeds[line].parents == growth.grow(errand.words, rules).parents
   }
 
+  // Each line has a name, and no two read the same.
+  claim result.line_names.size == errands.size
+  claim every later in 0..errands.size {
+    every earlier in 0..later {
+      names.look(result.line_names[earlier]) != names.look(result.line_names[later])
+    }
+  }
+
   claim result.doormat.y == 0 and result.heap.weeds[0].knots.has(result.doormat)
   claim result.interchanges == interchanges.find(result.heap.weeds)
   claim journey.can_be_traced(
