@@ -3,6 +3,17 @@
 ## Open questions
 - The spec gives the beetle three changes, but a list of one, two or three errands has too few
   lines for that. We don't invent errands, so such a list gets one change fewer than it has lines.
+- Every line gets its three named stops, however crowded the map. With many errands that are each
+  one long word, that costs clarity: a thin line may run over the house (seen from 12 such errands),
+  pass another station (from about 25) or cross another name (from 50). Should a stop be left out
+  instead?
+- Only a bullet that's followed by a space is dropped. So "1. post office", "- [ ] buy milk" and
+  "•milk" keep their marks in their names, and a line with just "-" is an errand. Should numbers and
+  checkboxes go too? An errand can begin with a number that matters, as "10 Downing Street" does.
+- "Bank" and "BANK" are two names, so both can be on one map. Should the second be "BANK Again"?
+- The first 372 lines have different colors, and then they come round again. Is that enough?
+- The chimney is only scenery, so nothing keeps a twig off it, though none has been seen to reach
+  it. Should it count as part of the house?
 
 ## Rules that must always hold
 1. Every errand is one tumbleweed, and the same words and options always draw the same map.
@@ -23,7 +34,7 @@
   characters. Case, spacing and a leading bullet don't change the weed's shape. Lines and words with
   nothing to see are skipped, and soft hyphens and marks that change the text's direction are dropped.
 - A name that's taken becomes "Bank Again", then "Bank 3". A repeated errand gets its own line.
-  Names are compared without their invisible characters, but "Bank" and "BANK" are two names.
+  Names are compared without their invisible characters.
 - Every line stops at its errand, at Tomorrow and at Eventually. Up to four more stops, and the
   names of interchanges where the beetle doesn't change, only appear where they fit.
 - A name that has to appear, and has no room beside its station, is tied to it by a thin line of up
@@ -32,7 +43,6 @@
   reach, the name goes straight up until there is.
 - Stops are on tips and straight stretches, away from other stations' names and thin lines. A line
   that has no such place left for one of its three stops gets it at its roomiest point.
-- The first 372 lines have different colors, and after that the colors come round again.
 - The wind blows from the right. A weed settles on the ground or in a hollow, and only perches on
   one other weed when it has no such place. Every weed can be reached from Doormat.
 - The beetle never takes a line twice, but may take three changes where fewer would do. If a heap

@@ -20,8 +20,8 @@ With no errands on the command line, it reads one from each line of standard inp
 | `--seed N` | 0 | Grows different weeds from the same words |
 | `-o FILE` | | Saves the map instead of printing it |
 
-It exits with 2 for a bad option, unreadable input or an empty list, and with 1 if it can't write
-the map. A hundred errands take half a second, and a thousand about 20 seconds.
+It exits with 2 for a bad option, an empty list or input that can't be read as UTF-8, and with 1 if
+it can't write the map. A hundred errands take half a second, and a thousand about 25 seconds.
 
 ## How sure it is
 
@@ -37,7 +37,9 @@ layout is written out as SVG.
 - No part of a twig is under the ground, or inside the house's walls and roof. The chimney isn't counted.
 - Two weeds have an interchange at a point of the map's grid exactly when both pass through it, and
   their twigs never meet between those points. This takes a twig as a line with no width and sharp bends.
-- The boxes that hold station names never overlap, and no two names are the same.
+- The boxes that hold station names never overlap.
+- No two stations have the same name, and nor do two lines, even with invisible characters left out.
+  Names that differ in case, or by a look-alike letter from another script, count as different.
 - Each name's box is at the end of its thin line, or else within 15 pixels of its station, across
   and up (22 for Doormat). It's never on top of the station.
 - The search for room for a name that has to appear always ends, with the name on the map.
@@ -60,6 +62,7 @@ layout is written out as SVG.
 - The same words and options draw the same map.
 - The SVG shows the layout. Each interchange gets its ring, each name is drawn in its box at its
   own station, and a stop's mark, a bar in the key and a bar on the card have their line's color.
+  Nothing in the key or on the card is hidden, or off the sheet.
 
 test/picture.py checks the resting, the interchanges, the journey, the names and the colors from
 the SVG alone, on up to 300 errands. It takes the house's outline as given, and nothing checks the
