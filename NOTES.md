@@ -32,7 +32,8 @@
 ## Other rules
 - A line is named after its errand, without openers such as "go to the" or articles, in at most 20
   characters. Case, spacing and a leading bullet don't change the weed's shape. Lines and words with
-  nothing to see are skipped, and soft hyphens and marks that change the text's direction are dropped.
+  nothing to see are skipped, and soft hyphens and marks that change the text's direction are
+  dropped.
 - A name that's taken becomes "Bank Again", then "Bank 3". A repeated errand gets its own line.
   Names are compared without their invisible characters.
 - Every line stops at its errand, at Tomorrow and at Eventually. Up to four more stops, and the
