@@ -1,3 +1,4 @@
+import shlex
 import server/scenarios { CommandResult, run_command }
 
 fn with_tool(scene: fn()) { scenarios.run(main, autostart: false, scene) }
@@ -54,5 +55,55 @@ test "the key lists each line, and tells the weather" with scenarios {
     for text in [">Post Office line<", ">Bank line<", ">Bank Again line<", "blowing a gale"] {
       expect svg.contains(text)
     }
+  })
+}
+
+// The names in a map's key, in order.
+fn line_names(svg: Str) -> List<Text> {
+  key = svg.cut_text("id=\"notices\"").1 else panic("a map has a key")
+  key.split_text("</text>")
+    .filter_map(row => row.cut_last('>').1?.strip_suffix(" line").map(name => "{name}"))
+}
+
+test "a pasted to-do list draws the map of its errands" with scenarios {
+  list = """
+    # Today
+    - [ ] buy milk
+    - [x] ring Mum
+    1. go to the post office
+      2) call the dentist
+    •vet
+    -
+    ☐ gym
+
+    """
+  errands = "'buy milk' 'go to the post office' 'call the dentist' vet gym"
+  with_tool(() => {
+    expect run_command("-o pasted.svg", input: list) == CommandResult {}
+    expect run_command("{errands} -o plain.svg") == CommandResult {}
+    pasted = scenarios.read_file("pasted.svg") else panic("it was saved")
+    expect line_names(pasted) == ["Buy Milk", "Post Office", "Call Dentist", "Vet", "Gym"]
+    expect scenarios.read_file("plain.svg") == pasted
+    expect run_command(shlex.join(list.lines())).stdout == pasted
+  })
+}
+
+test "a list with nothing left to do is refused as an empty one is" with scenarios {
+  done = "## Saturday\n- [x] bank\n2. [X]vet\n☑\u{fe0f} gym\n✅ haircut\n* [ ]\n•\n"
+  with_tool(() => {
+    refusal = run_command("", input: "")
+    expect refusal.exit_code == 2 and refusal.stdout == "" and refusal.stderr.contains("errands")
+    expect run_command("", input: done) == refusal
+    expect run_command("'[x] bank' 3.", input: "vet\n") == refusal
+  })
+}
+
+test "what only looks like a list's mark is part of the errand" with scenarios {
+  list = "10 Downing Street\n1.5 litres of milk\n-5 degrees\n#1 fan\n2027. plan\n[urgent] tax\n"
+  with_tool(() => {
+    expect line_names(run_command("", input: list).stdout) == [
+      "10 Downing Street", "1.5 Litres of Milk", "-5 Degrees", "#1 Fan", "2027. Plan",
+      "[urgent] Tax",
+    ]
   })
 }
