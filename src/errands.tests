@@ -1,3 +1,5 @@
+import sim
+
 expect read("go to the post office")?.place == "Post Office"
 expect read("- call the dentist")?.place == "Call Dentist"
 expect read("write to the council about the bins")?.place == "Write to Council"
@@ -74,4 +76,105 @@ test "what joins or varies letters and emoji is kept" {
     "🏴\u{e0067}\u{e0062}\u{e0073}\u{e0063}\u{e0074}\u{e007f}",
   )
   expect read(word)?.place == word
+}
+
+const spaces: List<Text> = [" ", "\t", "   ", "\u{a0}"]
+const close_bullets: List<Text> = ["•", "◦", "▪", "●", "○", "■", "‣", "⁃"]
+const other_bullets: List<Text> = ["-", "*", "+", "·", "–", "—"]
+const ticks: List<Text> = ["☑", "☒", "✓", "✔", "✅"]
+
+// Each symbol as it is, as plain text and as an emoji.
+fn in_every_form(symbols: [Text]) -> List<Text> {
+  symbols.flat_map(symbol => ["", "\u{fe0e}", "\u{fe0f}"].map(form => "{symbol}{form}"))
+}
+
+fn followed_by(starts: [Text], ends: [Text]) -> List<Text> {
+  starts.flat_map(start => ends.map(end => "{start}{end}"))
+}
+
+// All that may come before a checkbox: an indent, and then a bullet, a number or neither.
+fn item_starts() -> List<Text> {
+  numbers = followed_by(["0", "7", "42", "007", "999"], [".", ")"])
+  close = followed_by(in_every_form(close_bullets), spaces + [""])
+  followed_by(["", "  ", "\t"], close + followed_by(other_bullets + numbers, spaces) + [""])
+}
+
+test "however an item is marked, it's the same errand" (anything: Text) {
+  plain = "{each("go to the bank", "10 Downing Street", "[urgent] tax", "#1 fan")} {anything}"
+  errand = read(plain) else panic("it has words")
+  start = sim.one_of(item_starts())
+  expect read("{start}{plain}") == errand
+  for box in followed_by(in_every_form(["☐"]) + ["[ ]", "[]"], spaces + [""]) {
+    expect read("{start}{box}{plain}") == errand
+  }
+}
+
+test "an item with nothing after its marks is skipped" {
+  for line in followed_by(item_starts(), in_every_form(["☐"]) + ["[ ]", "[]", ""]) {
+    expect read(line) is none and read(unicode.trim(line)) is none
+  }
+}
+
+test "a ticked item is skipped, whatever it says" (anything: Text) {
+  start = sim.one_of(item_starts())
+  for box in followed_by(in_every_form(ticks) + ["[x]", "[X]"], spaces + [""]) {
+    expect read("{start}{box}{anything}") is none
+  }
+}
+
+test "a heading is skipped, whatever it says" (anything: Text) {
+  for hashes in followed_by(spaces + [""], ["#", "##", "########"]) {
+    expect read(hashes) is none
+    for space in spaces { expect read("{hashes}{space}{anything}") is none }
+  }
+}
+
+fn is_read_whole(line: Str) -> Bool { read(line)?.words == unicode.name_key(line) }
+
+test "no other character is a mark" {
+  for code in 0..0x2_0000 {
+    c = Char.of(u32(code)) else continue
+    if not is_visible(c) or is_gap(c) { continue }
+    needs_no_space = close_bullets.has("{c}") or ticks.has("{c}") or c == '☐'
+    expect is_read_whole("{c}milk") == not needs_no_space
+    expect is_read_whole("{c} milk") == not (needs_no_space or other_bullets.has("{c}") or c == '#')
+    expect is_read_whole("{c}. milk") == not (needs_no_space or c is '0'..='9')
+    expect is_read_whole("[{c}] milk") == (c is not 'x' | 'X' | ']')
+  }
+}
+
+const near_misses: List<Text> = [
+  "1000. milk",
+  "1.milk",
+  "1)milk",
+  "1.) milk",
+  "1.2. milk",
+  "(1) milk",
+  "+1. milk",
+  "12",
+  ") milk",
+  "-- milk",
+  "-[ ] milk",
+  "1.[x] milk",
+  "[ x] milk",
+  "[xx] milk",
+  "[x milk",
+  "[ milk",
+  "##milk",
+  "*\u{fe0f}\u{20e3} milk",
+  "#\u{fe0f}\u{20e3} milk",
+  "milk [x]",
+  "milk ✓",
+  "milk # eggs",
+]
+
+test "what's nearly a mark, or isn't at the start, is part of the errand" {
+  expect is_read_whole(each(near_misses))
+}
+
+test "only one bullet or number is dropped, and then only one checkbox" {
+  rest = each("- milk", "•milk", "1. milk", "# milk", "-")
+  expect read("{each("- ", "•", "1. ", "[ ] ", "- ☐")}{rest}")?.words == rest
+  expect read("- [ ] [ ] milk")?.words == "[ ] milk"
+  expect read("☐[x] milk")?.words == "[x] milk"
 }
