@@ -7,9 +7,6 @@
   one long word, that costs clarity: a thin line may run over the house (seen from 12 such errands),
   pass another station (from about 25) or cross another name (from 50). Should a stop be left out
   instead?
-- Only a bullet that's followed by a space is dropped. So "1. post office", "- [ ] buy milk" and
-  "•milk" keep their marks in their names, and a line with just "-" is an errand. Should numbers and
-  checkboxes go too? An errand can begin with a number that matters, as "10 Downing Street" does.
 - "Bank" and "BANK" are two names, so both can be on one map. Should the second be "BANK Again"?
 - The first 372 lines have different colors, and then they come round again. Is that enough?
 - The chimney is only scenery, so nothing keeps a twig off it, though none has been seen to reach
@@ -28,12 +25,17 @@
 6. Twigs only run level, upright or at 45 degrees, and never go through the house or the ground.
 7. A stop's mark, a line's bar in the key and a leg's bar on the card have that line's color.
 8. A list of errands always gets a map.
+9. A list draws the same map, byte for byte, with or without its list marks, headings and ticked
+   lines.
 
 ## Other rules
 - A line is named after its errand, without openers such as "go to the" or articles, in at most 20
-  characters. Case, spacing and a leading bullet don't change the weed's shape. Lines and words with
-  nothing to see are skipped, and soft hyphens and marks that change the text's direction are
-  dropped.
+  characters. Case and spacing don't change the weed's shape. Lines and words with nothing to see
+  are skipped, and soft hyphens and marks that change the text's direction are dropped.
+- In a list's marks, a tab or any run of spaces counts as one space, even inside `[ ]`. A bullet or
+  an empty checkbox may be in emoji form too, as ▪️ is.
+- What follows the marks is the errand, even if it looks like another mark. So "- # milk" isn't a
+  heading, and "[ ] 1. milk" keeps its number.
 - A name that's taken becomes "Bank Again", then "Bank 3". A repeated errand gets its own line.
   Names are compared without their invisible characters.
 - Every line stops at its errand, at Tomorrow and at Eventually. Up to four more stops, and the

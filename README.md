@@ -23,6 +23,25 @@ With no errands on the command line, it reads one from each line of standard inp
 It exits with 2 for a bad option, an empty list or input that can't be read as UTF-8, and with 1 if
 it can't write the map. A hundred errands take half a second, and a thousand about 25 seconds.
 
+## Pasting a to-do list
+
+These rules apply alike to arguments and to lines of standard input, after any indent.
+
+- One bullet or one list number at the start is dropped. A list number is one to three of the digits
+  0-9, then `.` or `)`, then a space or the end of the line.
+- The bullets `•` `◦` `▪` `●` `○` `■` `‣` `⁃` need no space after them. The bullets `-` `*` `+` `·`
+  `–` `—` need a space, or the end of the line.
+- One checkbox may come next, or first, with or without a space after it. An empty one is `[ ]`,
+  `[]` or `☐`, and is dropped.
+- A ticked one is `[x]`, `[X]`, `☑`, `☒`, `✓`, `✔` or `✅`, in plain or emoji form. That job is done,
+  so its line is skipped.
+- A heading is skipped. It starts with one or more `#`, then a space or the end of the line.
+- A line with nothing left is skipped. If no errand remains, the list is refused as an empty one is.
+  Skipped arguments never make it read standard input.
+
+Anything else is part of the errand, as in `10 Downing Street`, `-5 degrees` and `#1 fan`. An
+argument that would be taken for an option, such as `-milk` or a `-` and then a tab, goes after `--`.
+
 ## How sure it is
 
 The proofs are about the map's layout, and hold for every map that gets drawn. They stop where the
@@ -59,7 +78,8 @@ layout is written out as SVG.
   to another station as to its own, and no thin line runs through another station. NOTES.md has the
   exceptions, for very crowded maps.
 - A weed never touches itself, and has no bend sharper than 45 degrees.
-- The same words and options draw the same map.
+- The same words and options draw the same map, with or without a list's marks, headings and ticked
+  lines.
 - The SVG shows the layout. Each interchange gets its ring, each name is drawn in its box at its
   own station, and a stop's mark, a bar in the key and a bar on the card have their line's color.
   Nothing in the key or on the card is hidden, or off the sheet.

@@ -1,13 +1,12 @@
 // Reads what someone meant to do, and finds the place name in it.
 
 import unicode
+import ./checklist
 
 // `words` seeds the weed, and `place` names its line and its stops.
 pub data Errand { words: Text, place: Text }
 
 const longest_place = 20  // In characters. A longer name wouldn't fit among the twigs.
-
-const bullets: List<Text> = ["-", "*", "+", "•", "◦", "▪", "●", "○", "■", "‣", "⁃", "·", "–", "—"]
 
 // Words that get an errand going, but aren't the name of anywhere.
 const openers: List<Text> = [
@@ -21,17 +20,22 @@ const articles: List<Text> = ["a", "an", "my", "some", "that", "the"]
 // Words that stay in lower case, and that a shortened name can't end with.
 const joiners: List<Text> = ["about", "and", "at", "for", "from", "in", "of", "on", "to", "with"]
 
-// Returns none for a line with nothing to see on it.
+// Returns none for a heading, a job that's done, or a line with nothing to see but a list's marks.
 pub fn read(line: Str) -> Errand? {
+  tidied = visible_words(line).join(" ")
+  words = visible_words(try checklist.still_to_do(tidied))
+  if words.is_empty() { return none }
+  Errand { words: unicode.name_key(words.join(" ")), place: place_name(words) }
+}
+
+fn visible_words(line: Str) -> List<Text> {
   var words = List<Text>()
   for typed in unicode.split_where(line, is_gap) {
     word = unicode.split_where(typed, is_layout_hint).join("")
     if word.chars.any(is_visible) { words.push(unicode.nfc(word)) }
   }
 
-  if words.size > 1 and bullets.has(words[0]) { _ = words.remove(0) }
-  if words.is_empty() { return none }
-  Errand { words: unicode.name_key(words.join(" ")), place: place_name(words) }
+  words
 }
 
 // XML can't hold most control characters, or the last two here, so they count as spaces.

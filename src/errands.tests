@@ -63,9 +63,10 @@ test "what doesn't show is no errand, no word, and no break in a word" {
   }
 }
 
-test "any character that shows is an errand" (c: Char) {
+test "any character that shows is an errand, unless it's a list's mark" (c: Char) {
   is_hidden = c.is_space() or unicode.is_default_ignorable(c) or unicode.char_width(c) == 0
-  expect (read("{c}") is none) == (is_hidden or c is '\u{fffe}' | '\u{ffff}')
+  is_mark = (close_bullets + other_bullets + ticks + ["☐", "#"]).has("{c}")
+  expect (read("{c}") is none) == (is_hidden or is_mark or c is '\u{fffe}' | '\u{ffff}')
 }
 
 test "what joins or varies letters and emoji is kept" {
@@ -80,7 +81,9 @@ test "what joins or varies letters and emoji is kept" {
 
 const spaces: List<Text> = [" ", "\t", "   ", "\u{a0}"]
 const close_bullets: List<Text> = ["•", "◦", "▪", "●", "○", "■", "‣", "⁃"]
-const other_bullets: List<Text> = ["-", "*", "+", "·", "–", "—"]
+
+// Unicode counts the last, a Greek stop, as another way to write "·".
+const other_bullets: List<Text> = ["-", "*", "+", "·", "–", "—", "\u{387}"]
 const ticks: List<Text> = ["☑", "☒", "✓", "✔", "✅"]
 
 // Each symbol as it is, as plain text and as an emoji.
