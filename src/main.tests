@@ -107,3 +107,11 @@ test "what only looks like a list's mark is part of the errand" with scenarios {
     ]
   })
 }
+
+test "names that only differ in capitals are told apart, and keep their capitals" with scenarios {
+  with_tool(() => {
+    expect run_command("bank BANK Bank 'OPEN AIR' -o capitals.svg") == CommandResult {}
+    expect line_names(scenarios.read_file("capitals.svg") else panic("it was saved"))
+      == ["Bank", "BANK Again", "Bank 3", "OPEN AIR Again"]
+  })
+}
