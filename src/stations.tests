@@ -1,3 +1,4 @@
+import unicode
 import ./errands
 import ./growth { Rules }
 import ./samples { Count, network_of }
@@ -192,6 +193,71 @@ test "names that only differ by what doesn't show are told apart" {
   map = network_for(["bank", "bank\u{200d}", "bank\u{fe0f} tomorrow"], Rules {})
   expect map.line_names == ["Bank", "Bank\u{200d} Again", "Bank\u{fe0f} Tomorrow"]
   expect sign(map).stations.any(station => station.name == "Bank Tomorrow Again")
+}
+
+// Errands that could be given the name of another line, a stop, a change or an end of the journey.
+const clashing: List<Text> = [
+  "bank",
+  "bank again",
+  "bank 3",
+  "bank tomorrow",
+  "bank in theory",
+  "doormat",
+  "open air",
+  "dither cross",
+  "kettle circus",
+  "sofa park",
+  "straße",
+  "οδός",
+  "épicerie",
+]
+
+type Clashing = Int where 0 <= it < clashing.size
+
+// How one of those is typed. Each bit of `capitals` and of `joiners` stands for one character.
+data Spelling { errand: Clashing, capitals: u16, joiners: u16 }
+
+type Spellings = List<Spelling> where 1 <= it.size <= 5
+
+fn Spelling.typed(self) -> Text {
+  var text = ""
+  for index, c in clashing[@errand].char_list() {
+    text.add(if (@capitals >> index) & 1 == 1 { unicode.upper("{c}") } else { "{c}" })
+    if (@joiners >> index) & 1 == 1 { text.add("\u{200d}") }
+  }
+
+  text
+}
+
+// It owes nothing to `names.look`, which the claims share with the code.
+fn aloud(name: Str) -> Text {
+  shown = name.chars.filter(c => not unicode.is_default_ignorable(c)).map(c => "{c}").join("")
+  unicode.nfd(unicode.upper(shown))
+}
+
+fn repeated_aloud(all_names: [Text]) -> List<Text> {
+  all_names.filter(name => all_names.count(other => aloud(other) == aloud(name)) > 1)
+}
+
+test "no two lines, and no two stations, are the same when read aloud" (spellings: Spellings) {
+  // Each errand is there in lower case too, so that there's always a clash.
+  lines = spellings.flat_map(spelling => [spelling.typed(), clashing[spelling.errand]])
+  map = network_for(lines.map(line => line[..]), Rules {})
+  expect repeated_aloud(map.line_names + ["Doormat", "Open Air"]) == []
+  expect repeated_aloud(sign(map).stations.map(station => station.name)) == []
+  for line, typed in lines {
+    expect map.line_names[line].starts_with(errands.read(typed)?.place else panic("it has words"))
+  }
+}
+
+test "a change gives way to a line of its name, however that's typed" {
+  typed = each("Dither Cross", "DITHER CROSS", "Dither Cro\u{200d}sS")
+  map = network_for([typed, "bank"], Rules {})
+  signs = sign(map)
+  expect signs.name_at(map.journey.changes()[0]) == "Dither Cross Again"
+  expect signs.stations.any(
+    station => station.name == typed and station.kind is :stop(0, _) | :terminus(0, _)
+  )
 }
 
 test "any words can be signed" (line: Text) {

@@ -133,6 +133,7 @@ def read_key(root, colors):
     assert len(entries) == len(colors)
     for bar, entry in zip(bars(key), entries):
         assert gap((bar.end[0] + 14, bar.end[1]), box(entry)) == 0, "a bar is beside another line"
+    assert len({words(entry).casefold() for entry in entries}) == len(entries), "two lines share a name"
     return [re.fullmatch(r"(.*) line", words(entry))[1] for entry in entries]
 
 
@@ -217,7 +218,7 @@ def check_ties(root, marked):
 
 def check_names(root):
     blocks = list(with_id(root, "names"))
-    assert len({words(block) for block in blocks}) == len(blocks), "two stations share a name"
+    assert len({words(block).casefold() for block in blocks}) == len(blocks), "two stations share a name"
     left, top, width, height = map(int, root.get("viewBox").split())
     boxes = []
     for block in blocks:
@@ -336,6 +337,7 @@ if __name__ == "__main__":
     for wind, forking, curl in itertools.product([0, 5, 10], repeat=3):
         check(EVERYDAY[:8], f"--wind={wind}", f"--forking={forking}", f"--curl={curl}")
     check(AWKWARD)
+    check(["bank", "BANK", "BANK TOMORROW", "DOORMAT", "OPEN AIR", "DITHER CROSS", "straße", "STRASSE"])
     for errand in AWKWARD + LONG + ["स्त्री" * 20]:  # Alone, each has the narrowest sheet.
         check([errand])
     check(LONG * 10, "--forking=10")
