@@ -7,7 +7,6 @@
   one long word, that costs clarity: a thin line may run over the house (seen from 12 such errands),
   pass another station (from about 25) or cross another name (from 50). Should a stop be left out
   instead?
-- "Bank" and "BANK" are two names, so both can be on one map. Should the second be "BANK Again"?
 - The first 372 lines have different colors, and then they come round again. Is that enough?
 - The chimney is only scenery, so nothing keeps a twig off it, though none has been seen to reach
   it. Should it count as part of the house?
@@ -27,6 +26,7 @@
 8. A list of errands always gets a map.
 9. A list draws the same map, byte for byte, with or without its list marks, headings and ticked
    lines.
+10. No two stations, and no two lines, have names that differ only in case or invisible characters.
 
 ## Other rules
 - A line is named after its errand, without openers such as "go to the" or articles, in at most 20
@@ -37,7 +37,10 @@
 - What follows the marks is the errand, even if it looks like another mark. So "- # milk" isn't a
   heading, and "[ ] 1. milk" keeps its number.
 - A name that's taken becomes "Bank Again", then "Bank 3". A repeated errand gets its own line.
-  Names are compared without their invisible characters.
+  Each name keeps its own capitals, so "bank" and "BANK" give Bank and BANK Again. Doormat and Open
+  Air are always taken.
+- Case is ignored in names as it is in a weed's shape, by Unicode's default rules. So "ß" is "SS",
+  but Turkish's dotless "ı" isn't "I".
 - Every line stops at its errand, at Tomorrow and at Eventually. Up to four more stops, and the
   names of interchanges where the beetle doesn't change, only appear where they fit.
 - A name that has to appear, and has no room beside its station, is tied to it by a thin line of up

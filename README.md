@@ -57,8 +57,9 @@ layout is written out as SVG.
 - Two weeds have an interchange at a point of the map's grid exactly when both pass through it, and
   their twigs never meet between those points. This takes a twig as a line with no width and sharp bends.
 - The boxes that hold station names never overlap.
-- No two stations have the same name, and nor do two lines, even with invisible characters left out.
-  Names that differ in case, or by a look-alike letter from another script, count as different.
+- No two stations have the same name, and nor do two lines, by the program's own way of comparing
+  names. That it ignores case and invisible characters is only tested. Names that differ by a
+  look-alike letter from another script count as different.
 - Each name's box is at the end of its thin line, or else within 15 pixels of its station, across
   and up (22 for Doormat). It's never on top of the station.
 - The search for room for a name that has to appear always ends, with the name on the map.
@@ -77,6 +78,8 @@ layout is written out as SVG.
 - No name covers a twig, a ring, a stop's mark, another's thin line or the house. None is as near
   to another station as to its own, and no thin line runs through another station. NOTES.md has the
   exceptions, for very crowded maps.
+- Names that differ only in case or invisible characters count as the same, and each keeps its own
+  capitals.
 - A weed never touches itself, and has no bend sharper than 45 degrees.
 - The same words and options draw the same map, with or without a list's marks, headings and ticked
   lines.

@@ -32,10 +32,10 @@ pub fn interchange(number: Size) -> Text {
   "{distractions[number % distractions.size]} {crossings[number % crossings.size]}"
 }
 
-// What a reader sees of a name. Two names are the same if this is.
+// What a reader sees of a name, apart from its case. Two names are the same if this is.
 pub fn look(name: Str) -> Text {
-  if name.is_ascii() { return name }
-  unicode.nfc(unicode.split_where(name, unicode.is_default_ignorable).join(""))
+  if name.is_ascii() { return name.lower_ascii() }
+  unicode.name_key(unicode.split_where(name, unicode.is_default_ignorable).join(""))
 }
 
 // Returns the name, or the first variation on it that isn't taken.

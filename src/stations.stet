@@ -86,7 +86,8 @@ fn Painter.sign_journey(edit self, map: Network) {
   for index, at in map.journey.changes() {
     name = names.unused(
       names.interchange(index),
-      wanted => map.line_names.any(line => names.look(line) == wanted) or @board.has_name(wanted),
+      wanted => map.line_names.any(line => names.look(line) == names.look(wanted))
+        or @board.has_name(wanted),
     )
     @insist(name, change_style, all_around(at, :change(index + 1)))
   }
