@@ -27,6 +27,7 @@
 9. A list draws the same map, byte for byte, with or without its list marks, headings and ticked
    lines.
 10. No two stations, and no two lines, have names that differ only in case or invisible characters.
+11. The walls, the roof and the ground are drawn where the weeds take them to be.
 
 ## Other rules
 - A line is named after its errand, without openers such as "go to the" or articles, in at most 20

@@ -88,5 +88,6 @@ layout is written out as SVG.
   Nothing in the key or on the card is hidden, or off the sheet.
 
 test/picture.py checks the resting, the interchanges, the journey, the names and the colors from
-the SVG alone, on up to 300 errands. It takes the house's outline as given, and nothing checks the
-drawing of the house against that.
+the SVG alone, on up to 300 errands. test/house.py checks that the walls, the roof, the door and
+the ground are drawn on the outline that the weeds rest on. A twig on that outline has to touch
+them, and sink in by no more than a pixel and a half.
