@@ -1,15 +1,7 @@
 # Notes
 
 ## Open questions
-- The spec gives the beetle three changes, but a list of one, two or three errands has too few
-  lines for that. We don't invent errands, so such a list gets one change fewer than it has lines.
-- Every line gets its three named stops, however crowded the map. With many errands that are each
-  one long word, that costs clarity: a thin line may run over the house (seen from 12 such errands),
-  pass another station (from about 25) or cross another name (from 50). Should a stop be left out
-  instead?
-- The first 372 lines have different colors, and then they come round again. Is that enough?
-- The chimney is only scenery, so nothing keeps a twig off it, though none has been seen to reach
-  it. Should it count as part of the house?
+None.
 
 ## Rules that must always hold
 1. Every errand is one tumbleweed, and the same words and options always draw the same map.
@@ -42,17 +34,23 @@
   Air are always taken.
 - Case is ignored in names as it is in a weed's shape, by Unicode's default rules. So "ß" is "SS",
   but Turkish's dotless "ı" isn't "I".
-- Every line stops at its errand, at Tomorrow and at Eventually. Up to four more stops, and the
-  names of interchanges where the beetle doesn't change, only appear where they fit.
+- Every line stops at its errand, at Tomorrow and at Eventually, however crowded the map. Up to four
+  more stops, and the names of interchanges where the beetle doesn't change, only appear where they
+  fit.
 - A name that has to appear, and has no room beside its station, is tied to it by a thin line of up
   to 100 grid steps. Only if there's no other way may the name or its line pass another station,
   and only if that fails too may the line cross another name. If there's no room at all within that
   reach, the name goes straight up until there is.
+- So with many errands that are each one long word, a thin line may run over the house (seen from 12
+  such errands), pass another station (from about 25) or cross another name (from 50).
 - Stops are on tips and straight stretches, away from other stations' names and thin lines. A line
   that has no such place left for one of its three stops gets it at its roomiest point.
 - The wind blows from the right. A weed settles on the ground or in a hollow, and only perches on
   one other weed when it has no such place. Every weed can be reached from Doormat.
+- One to three errands get one change fewer than they have lines.
 - The beetle never takes a line twice, but may take three changes where fewer would do. If a heap
   ever buried every line that's three changes away, it would take as many as get it to the top.
 - Ticks and bars are stops, rings are interchanges, numbered rings are the beetle's changes, and
   diamonds are the two ends of its journey.
+- The first 372 lines have different colors, and then they come round again.
+- The chimney is scenery, and no part of the house. Nothing keeps a twig off it.
