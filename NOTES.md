@@ -25,8 +25,8 @@ None.
 - A line is named after its errand, without openers such as "go to the" or articles, in at most 20
   characters. Case and spacing don't change the weed's shape. Lines and words with nothing to see
   are skipped, and soft hyphens and marks that change the text's direction are dropped.
-- In a list's marks, a tab or any run of spaces counts as one space, even inside `[ ]`. A bullet or
-  an empty checkbox may be in emoji form too, as ▪️ is.
+- In a list's marks, a tab or any run of spaces counts as one space, even inside `[ ]`. An empty
+  checkbox, or a bullet that needs no space, may be in emoji form too, as ▪️ is.
 - What follows the marks is the errand, even if it looks like another mark. So "- # milk" isn't a
   heading, and "[ ] 1. milk" keeps its number.
 - A name that's taken becomes "Bank Again", then "Bank 3". A repeated errand gets its own line.

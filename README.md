@@ -40,7 +40,8 @@ These rules apply alike to arguments and to lines of standard input, after any i
   Skipped arguments never make it read standard input.
 
 Anything else is part of the errand, as in `10 Downing Street`, `-5 degrees` and `#1 fan`. An
-argument that would be taken for an option, such as `-milk` or a `-` and then a tab, goes after `--`.
+argument that would be taken for an option, such as `-milk` or a `-` and then a tab, goes after
+`--`.
 
 ## How sure it is
 
