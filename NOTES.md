@@ -8,18 +8,27 @@ None.
 2. No weed floats. Each rests on the ground, the house or a weed that blew in before it, and the
    first leans on the door.
 3. There's an interchange wherever two weeds touch, and nowhere else.
-4. I can trace the beetle's journey with a finger, from Doormat to Open Air, and it only changes
-   lines at interchanges.
+4. I can trace every journey with a finger, from its start to its end. It only changes lines at
+   interchanges, and never rides an avoided line.
 5. Station names never overlap, and no two stations have the same name. Each is beside its own
    station or at the end of its thin line, can't be taken for another station's, and never covers
    a twig, a ring or the house.
 6. Twigs only run level, upright or at 45 degrees, and never go through the house or the ground.
 7. A stop's mark, a line's bar in the key and a leg's bar on the card have that line's color.
-8. A list of errands always gets a map.
+8. A list of errands always gets a map, unless the journey that's asked for is refused.
 9. A list draws the same map, byte for byte, with or without its list marks, headings and ticked
    lines.
 10. No two stations, and no two lines, have names that differ only in case or invisible characters.
 11. The walls, the roof and the ground are drawn where the weeds take them to be.
+12. A planned journey is the best there is, and I'm only told "no journey" when there's none. The
+    best has the fewest changes and then the fewest minutes, or the other way round with `--hurry`.
+    Among equals it has the fewest changes at unnamed interchanges, then the shortest first leg,
+    then the shortest second, and so on.
+13. Asking for a journey never moves a weed, and never moves, adds, drops or renames a station.
+14. The highlight, the footprints and the numbered rings show one journey alone, and no mark covers
+    a name.
+15. The card has the same words as the printed directions.
+16. A refusal prints nothing on standard output, and leaves any `-o` file alone.
 
 ## Other rules
 - A line is named after its errand, without openers such as "go to the" or articles, in at most 20
@@ -35,8 +44,8 @@ None.
 - Case is ignored in names as it is in a weed's shape, by Unicode's default rules. So "ß" is "SS",
   but Turkish's dotless "ı" isn't "I".
 - Every line stops at its errand, at Tomorrow and at Eventually, however crowded the map. Up to four
-  more stops, and the names of interchanges where the beetle doesn't change, only appear where they
-  fit.
+  more stops, and the names of interchanges where the scenic journey doesn't change, only appear
+  where they fit.
 - A name that has to appear, and has no room beside its station, is tied to it by a thin line of up
   to 100 grid steps. Only if there's no other way may the name or its line pass another station,
   and only if that fails too may the line cross another name. If there's no room at all within that
@@ -47,10 +56,15 @@ None.
   that has no such place left for one of its three stops gets it at its roomiest point.
 - The wind blows from the right. A weed settles on the ground or in a hollow, and only perches on
   one other weed when it has no such place. Every weed can be reached from Doormat.
-- One to three errands get one change fewer than they have lines.
-- The beetle never takes a line twice, but may take three changes where fewer would do. If a heap
-  ever buried every line that's three changes away, it would take as many as get it to the top.
+- With one to three errands, the scenic journey has one change fewer than there are lines.
+- The scenic journey never takes a line twice, but may take three changes where fewer would do. If a
+  heap ever buried every line that's three changes away, it would take as many as get it to the top.
+- A station or a line may be asked for with spaces left out or put in, as "openair" is. If that fits
+  several names, it means the one that's split into the same words, and is unknown if none is.
+- Closing a line doesn't change any other line's service notice.
 - Ticks and bars are stops, rings are interchanges, numbered rings are the beetle's changes, and
-  diamonds are the two ends of its journey.
+  diamonds are Doormat and Open Air.
+- A numbered ring, or the disc at a journey's start or end, is drawn smaller where it would
+  otherwise touch a name. The highlight stops short of a name too.
 - The first 372 lines have different colors, and then they come round again.
 - The chimney is scenery, and no part of the house. Nothing keeps a twig off it.
