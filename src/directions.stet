@@ -21,9 +21,9 @@ pub type Card { summary: Text, steps: List<Block>, lines: List<Size> }
 
 pub fn Card.new(map: Network, signs: Board) -> Card {
   Card {
-    summary: "{names.doormat} to {names.open_air}, {changes_in_words(map.journey.changes().size)}",
+    summary: "{names.doormat} to {names.open_air}, {changes_in_words(map.scenic.changes().size)}",
     steps: steps(map, signs).map(step => step_style.wrapped(step, text_width)),
-    lines: map.journey.legs.map(leg => leg.line),
+    lines: map.scenic.legs.map(leg => leg.line),
   }
 }
 
@@ -37,7 +37,7 @@ table changes_in_words(count: Int) -> Text {
 
 fn steps(map: Network, signs: Board) -> List<Text> {
   var found = List<Text>()
-  for index, leg in map.journey.legs {
+  for index, leg in map.scenic.legs {
     station = signs.name_at(leg.start())
     line = map.line_names[leg.line]
     found.push(
@@ -50,7 +50,7 @@ fn steps(map: Network, signs: Board) -> List<Text> {
   }
 
   // A beetle takes a minute to walk from one lattice point to the next.
-  minutes = map.journey.legs.sum(leg => leg.points.size - 1)
+  minutes = map.scenic.legs.sum(leg => leg.points.size - 1)
   found.push(
     "Alight at {names.open_air}. Allow {minutes.with_noun("minute", "minutes")}, on six legs."
   )

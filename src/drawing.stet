@@ -103,7 +103,7 @@ fn interchange_rings(map: Network) -> Html {
 
 // The journey is marked twice: by a highlighter under the lines, and by footprints along them.
 fn journey_glow(map: Network) -> Html {
-  data = map.journey.legs.map(leg => page.rounded_path(leg.points)).join("")
+  data = map.scenic.legs.map(leg => page.rounded_path(leg.points)).join("")
   """
     <path d="{data}" fill="none" stroke="{palette.highlight}" stroke-width="18" stroke-linecap="round" stroke-linejoin="round"/>
     """
@@ -111,7 +111,7 @@ fn journey_glow(map: Network) -> Html {
 
 fn footprints(map: Network) -> Html {
   var legs = List<Html>()
-  for leg in map.journey.legs {
+  for leg in map.scenic.legs {
     legs.push("<path class='leg' d='{page.rounded_path(leg.points)}'/>\n")
   }
 

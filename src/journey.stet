@@ -1,4 +1,4 @@
-// The beetle's way out, and what makes it one that a finger could trace.
+// The beetle's way from one station to another, and what makes it one that a finger could trace.
 
 import ./grid { Heading, Point }
 import ./interchanges { Interchange }
@@ -11,26 +11,22 @@ pub fn Leg.start(self) -> Point { @points[0] }
 
 pub fn Leg.end(self) -> Point { @points[@points.size - 1] }
 
-// `outlook` is the way that the beetle looks, from the last stop, to see nothing but sky.
-pub data Journey { legs: List<Leg>, outlook: Heading } where legs.size >= 1
+pub data Journey { legs: List<Leg> } where legs.size >= 1
 
 pub fn Journey.last_leg(self) -> read Leg { @legs[@legs.size - 1] }
 
-pub fn Journey.open_air(self) -> Point { @last_leg().end() }
+pub fn Journey.start(self) -> Point { @legs[0].start() }
+
+pub fn Journey.end(self) -> Point { @last_leg().end() }
 
 // Returns the points where the beetle changes lines, in order.
 pub fn Journey.changes(self) -> List<Point> { @legs[1..].map(leg => leg.start()) }
 
-// The journey starts at the doormat, and each leg starts where the last one ended, at an
+// The journey starts at `from`, and each leg starts where the last one ended, at an
 // interchange between their lines.
-pub spec fn can_be_traced(
-  legs: [Leg],
-  doormat: Point,
-  weeds: [Weed],
-  places: [Interchange],
-) -> Bool {
+pub spec fn can_be_traced(legs: [Leg], from: Point, weeds: [Weed], places: [Interchange]) -> Bool {
   legs.size >= 1
-    and legs[0].start() == doormat
+    and legs[0].start() == from
     and every leg in legs { stays_on_line(leg, weeds) }
     and every index in 1..legs.size { is_change(legs[index - 1], legs[index], places) }
 }
@@ -51,10 +47,10 @@ spec fn is_change(before: Leg, after: Leg, places: [Interchange]) -> Bool {
   }
 }
 
-pub fn Journey.is_traceable(self, doormat: Point, weeds: [Weed], places: [Interchange]) -> Bool {
-  claim if result { can_be_traced(@legs, doormat, weeds, places) }
+pub fn Journey.is_traceable(self, from: Point, weeds: [Weed], places: [Interchange]) -> Bool {
+  claim if result { can_be_traced(@legs, from, weeds, places) }
 
-  if @legs[0].start() != doormat { return false }
+  if @legs[0].start() != from { return false }
   for index, leg in @legs {
     if leg.line >= weeds.size { return false }
     for step in 1..leg.points.size {

@@ -9,7 +9,7 @@ fn twig(root: Point, heading: Heading) -> Weed {
 // A level line, with an upright one that crosses it at (1, 1).
 fn traces(legs: [Leg]) -> Bool {
   weeds = [twig(point(0, 1), :east), twig(point(1, 0), :north)]
-  Journey { legs, outlook: :north }.is_traceable(point(0, 1), weeds, interchanges.find(weeds))
+  Journey { legs }.is_traceable(point(0, 1), weeds, interchanges.find(weeds))
 }
 
 const along = Leg { line: 0, points: [point(0, 1), point(1, 1)] }

@@ -1,7 +1,7 @@
 // The heap, seen as a transit network. Line n is errand n, and runs along weed n.
 
 import ./errands { Errand }
-import ./grid { Point }
+import ./grid { Heading, Point }
 import ./growth { Rules }
 import ./heap { Heap }
 import ./interchanges { Interchange }
@@ -16,8 +16,11 @@ pub data Network {
   heap: Heap,
   interchanges: List<Interchange>,
   doormat: Point,
-  journey: Journey,
+  scenic: Journey,   // From Doormat to Open Air. The stations are laid out around it.
+  outlook: Heading,  // From Open Air, there's nothing but sky this way.
 }
+
+pub fn Network.open_air(self) -> Point { @scenic.end() }
 
 pub fn build(errands: [Errand], rules: Rules) -> Network {
   require not errands.is_empty()
@@ -39,7 +42,7 @@ pub fn build(errands: [Errand], rules: Rules) -> Network {
   claim result.doormat.y == 0 and result.heap.weeds[0].knots.has(result.doormat)
   claim result.interchanges == interchanges.find(result.heap.weeds)
   claim journey.can_be_traced(
-    result.journey.legs, result.doormat, result.heap.weeds, result.interchanges,
+    result.scenic.legs, result.doormat, result.heap.weeds, result.interchanges,
   )
 
   weeds = errands.map(errand => growth.grow(errand.words, rules))
@@ -47,13 +50,14 @@ pub fn build(errands: [Errand], rules: Rules) -> Network {
   doormat = pile.weeds[0].knots.filter(at => at.y == 0).min_by(at => at.x)
     else panic("the first weed is on the ground")
   places = interchanges.find(pile.weeds)
-  way_out = planner.plan(pile.weeds, places, doormat)
+  (scenic, outlook) = planner.plan(pile.weeds, places, doormat)
   Network {
     line_names: names.lines(errands.map(errand => errand.place)),
     rules,
     heap: pile,
     interchanges: places,
     doormat,
-    journey: way_out,
+    scenic,
+    outlook,
   }
 }

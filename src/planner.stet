@@ -1,4 +1,4 @@
-// Plans the beetle's journey from the doormat to a twig that's open to the sky.
+// Plans the beetle's scenic journey from the doormat to a twig that's open to the sky.
 
 import ./grid { Heading, Point }
 import ./house
@@ -18,16 +18,17 @@ type Planner {
   extent: Int,  // No knot is farther than this from the door, across or up.
 }
 
-// The weeds have to be a settled heap, and `places` their interchanges.
-pub fn plan(weeds: [Weed], places: [Interchange], doormat: Point) -> Journey {
-  claim journey.can_be_traced(result.legs, doormat, weeds, places)
+// The weeds have to be a settled heap, and `places` their interchanges. Also returns the way that
+// the beetle looks, from the last stop, to see nothing but sky.
+pub fn plan(weeds: [Weed], places: [Interchange], doormat: Point) -> (Journey, Heading) {
+  claim journey.can_be_traced(result.0.legs, doormat, weeds, places)
 
   knots = weeds.flat_map(weed => weed.knots)
   extent = knots.map(at => max(at.x.abs(), at.y)).max() else panic("a heap has knots")
   planner = Planner { weeds, places, doormat, knots: Set.of(knots), extent }
   found = planner.with_changes(min(changes_wanted, weeds.size - 1)) else planner.over_the_top()
   if not found.is_traceable(doormat, weeds, places) { panic("the journey can't be traced") }
-  found
+  (found, planner.outlook(found.end()) else panic("the journey ends in the open"))
 }
 
 // Tries every chain of different lines that has this many changes.
@@ -89,9 +90,9 @@ fn Planner.journeys(self, chain: [Size]) -> List<Journey> {
   last = chain[chain.size - 1]
   var found = List<Journey>()
   for exit in @weeds[last].knots {
-    outlook = outlooks.first_where(heading => @is_open(exit, heading)) else continue
+    if @outlook(exit) is none { continue }
     if exit == at or @places.any(place => place.at == exit) { continue }
-    found.push(Journey { legs: legs + [@ride(last, at, exit)], outlook })
+    found.push(Journey { legs: legs + [@ride(last, at, exit)] })
   }
 
   found
@@ -103,6 +104,10 @@ fn Planner.ride(self, line: Size, from: Point, to: Point) -> Leg {
     line,
     points: weed.route(weed.knot_at(from), weed.knot_at(to)).map(knot => weed.knots[knot]),
   }
+}
+
+fn Planner.outlook(self, from: Point) -> Heading? {
+  outlooks.first_where(heading => @is_open(from, heading))
 }
 
 // Whether a lane three points wide runs from here to the sky, past every twig and the house.
@@ -122,7 +127,7 @@ fn Planner.is_open(self, from: Point, heading: Heading) -> Bool {
 fn Planner.appeal(self, found: Journey) -> (Bool, Bool, Int, Int) {
   points = found.legs.flat_map(leg => leg.points[1..])
   weed = @weeds[found.last_leg().line]
-  exit = found.open_air()
+  exit = found.end()
   (
     Set.of(points).size == points.size,
     weed.neighbors(weed.knot_at(exit)).size == 1,

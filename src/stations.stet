@@ -49,10 +49,10 @@ table Leeway   | may_pass_stations: Bool | may_cross_names: Bool {
 type Painter { board: Board, ink: Ink, marked: Set<Point> }
 
 pub fn sign(map: Network) -> Board {
-  rings = map.interchanges.map(place => place.at) + [map.doormat, map.journey.open_air()]
+  rings = map.interchanges.map(place => place.at) + [map.doormat, map.open_air()]
   var painter = Painter { board: Board(), ink: Ink(map.heap.weeds), marked: Set.of(rings) }
   for at in rings { painter.ink.add_ring(at) }
-  for at in map.journey.changes() { painter.ink.add_badge(at) }
+  for at in map.scenic.changes() { painter.ink.add_badge(at) }
   painter.sign_journey(map)
 
   var free = map.heap.weeds.map(
@@ -81,9 +81,9 @@ fn Painter.sign_journey(edit self, map: Network) {
   spot = Spot { at: map.doormat, kind: :doormat, side: :south }
   if not @add(Station(names.doormat, block, spot, 0)) { panic("the board is empty") }
 
-  outside = Spot { at: map.journey.open_air(), kind: :open_air, side: map.journey.outlook }
+  outside = Spot { at: map.open_air(), kind: :open_air, side: map.outlook }
   @insist(names.open_air, end_style, [outside] + all_around(outside.at, outside.kind))
-  for index, at in map.journey.changes() {
+  for index, at in map.scenic.changes() {
     name = names.unused(
       names.interchange(index),
       wanted => map.line_names.any(line => names.look(line) == names.look(wanted))
@@ -94,7 +94,7 @@ fn Painter.sign_journey(edit self, map: Network) {
 }
 
 fn Painter.sign_interchanges(edit self, map: Network) {
-  changes = map.journey.changes()
+  changes = map.scenic.changes()
   var number = changes.size
   for place in map.interchanges.filter(place => not changes.has(place.at)) {
     name = @unused(names.interchange(number))

@@ -13,8 +13,8 @@ test "every line has its three stops, and every change has a name" (count: Count
   }
 
   expect signs.name_at(map.doormat) == "Doormat"
-  expect signs.name_at(map.journey.open_air()) == "Open Air"
-  expect map.journey.changes().all(at => not signs.name_at(at).is_empty())
+  expect signs.name_at(map.open_air()) == "Open Air"
+  expect map.scenic.changes().all(at => not signs.name_at(at).is_empty())
   expect Set.of(signs.stations.map(station => station.at)).size == signs.stations.size
 }
 
@@ -78,7 +78,7 @@ fn covered(map: Network) -> List<Text> {
     }
 
     if map.interchanges.any(place => is_within(box, 7.75, page.pixel(place.at)))
-        or map.journey.changes().any(at => is_within(box, 11.25, page.pixel(at))) {
+        or map.scenic.changes().any(at => is_within(box, 11.25, page.pixel(at))) {
       found.push("{named.name} covers a ring")
     }
 
@@ -254,7 +254,7 @@ test "a change gives way to a line of its name, however that's typed" {
   typed = each("Dither Cross", "DITHER CROSS", "Dither Cro\u{200d}sS")
   map = network_for([typed, "bank"], Rules {})
   signs = sign(map)
-  expect signs.name_at(map.journey.changes()[0]) == "Dither Cross Again"
+  expect signs.name_at(map.scenic.changes()[0]) == "Dither Cross Again"
   expect signs.stations.any(
     station => station.name == typed and station.kind is :stop(0, _) | :terminus(0, _)
   )
