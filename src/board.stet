@@ -24,8 +24,8 @@ pub fn Board.new() -> Board { Board {} }
 
 pub fn Board.has_name(self, name: Str) -> Bool { @looks.has(names.look(name)) }
 
-pub fn Board.name_at(self, at: Point) -> Text {
-  (@stations.first_where(other => other.at == at) else panic("there's a station here")).name
+pub fn Board.name_at(self, at: Point) -> Text? {
+  (try @stations.first_where(other => other.at == at)).name
 }
 
 // No name is near one that's wholly above this.

@@ -1,30 +1,46 @@
-// The card in the corner, which tells the beetle how to get out.
+// What the beetle is told about its journey, as plain text or on the card in the corner.
 
 import markup
 import ./board { Board }
+import ./journey { Journey, Leg }
 import ./lettering { Block, Style }
 import ./marks
-import ./names
-import ./network { Network }
 import ./page { Pixel }
 import ./palette
 
 const step_style = Style { size: 16 }
+const ride_style = Style { size: 14 }
 const text_width = 390
 const text_left = 62
-const steps_top = 92
+const summary_top = 51
 const step_gap = 17
 const beetle_width = 150
 
-// There's a step for each leg of the journey, and one for arriving.
-pub type Card { summary: Text, steps: List<Block>, lines: List<Size> }
+// `ride` is what follows once the beetle has boarded.
+data Step { action: Text, ride: Text? }
 
-pub fn Card.new(map: Network, signs: Board) -> Card {
-  Card {
-    summary: "{names.doormat} to {names.open_air}, {changes_in_words(map.scenic.changes().size)}",
-    steps: steps(map, signs).map(step => step_style.wrapped(step, text_width)),
-    lines: map.scenic.legs.map(leg => leg.line),
+// There's a step for each leg of the journey, and one for arriving.
+pub type Directions { summary: Text, steps: List<Step> }
+
+pub fn Directions.new(way: Journey, line_names: [Text], signs: Board) -> Directions {
+  from = signs.name_at(way.start()) else panic("a journey starts at a named station")
+  to = signs.name_at(way.end()) else panic("a journey ends at a named station")
+  var steps = List<Step>()
+  for index, leg in way.legs {
+    line = line_names[leg.line]
+    action = if index == 0 {
+      "From {from}, take the {line} line."
+    } else {
+      ring = signs.name_at(leg.start()) else "ring {index}"
+      "At {ring}, change to the {line} line."
+    }
+
+    steps.push(Step { action, ride: ride_in_words(leg, signs) })
   }
+
+  total = minutes_in_words(way.legs.sum(leg => leg.minutes()))
+  steps.push(Step { action: "Alight at {to}. Allow {total}, on six legs.", ride: none })
+  Directions { summary: "{from} to {to}, {changes_in_words(way.changes().size)}", steps }
 }
 
 table changes_in_words(count: Int) -> Text {
@@ -35,36 +51,54 @@ table changes_in_words(count: Int) -> Text {
   else => "with {count} changes"
 }
 
-fn steps(map: Network, signs: Board) -> List<Text> {
-  var found = List<Text>()
-  for index, leg in map.scenic.legs {
-    station = signs.name_at(leg.start())
-    line = map.line_names[leg.line]
-    found.push(
-      if index == 0 {
-        "From {station}, take the {line} line."
-      } else {
-        "At {station}, change to the {line} line."
-      }
-    )
+fn minutes_in_words(count: Int) -> Text { count.with_noun("minute", "minutes") }
+
+fn ride_in_words(leg: Leg, signs: Board) -> Text {
+  passed = leg.points[1..leg.points.size - 1].filter_map(at => signs.name_at(at))
+  calls = if passed.is_empty() { "non-stop" } else { "through {passed.join(", ")}" }
+  "{minutes_in_words(leg.minutes())}, {calls}."
+}
+
+pub fn Directions.printed(self) -> Text {
+  var text = "{@summary}\n"
+  for step in @steps {
+    text.add("{step.action}\n")
+    if step.ride is some(ride) { text.add("  {ride}\n") }
   }
 
-  // A beetle takes a minute to walk from one lattice point to the next.
-  minutes = map.scenic.legs.sum(leg => leg.points.size - 1)
-  found.push(
-    "Alight at {names.open_air}. Allow {minutes.with_noun("minute", "minutes")}, on six legs."
-  )
-  found
+  text
+}
+
+// A step, wrapped to fit the card.
+data Entry { action: Block, ride: Block? }
+
+fn Entry.width(self) -> Int { max(@action.width, @ride?.width else 0) }
+
+fn Entry.height(self) -> Int { @action.height + (@ride?.height else 0) }
+
+pub type Card { summary: Block, steps: List<Entry>, lines: List<Size> }
+
+pub fn Card.new(way: Journey, line_names: [Text], signs: Board) -> Card {
+  said = Directions(way, line_names, signs)
+  Card {
+    summary: step_style.wrapped(said.summary, text_width),
+    steps: said.steps.map(step => Entry {
+      action: step_style.wrapped(step.action, text_width),
+      ride: step.ride.map(ride => ride_style.wrapped(ride, text_width)),
+    }),
+    lines: way.legs.map(leg => leg.line),
+  }
 }
 
 pub fn Card.width(self) -> Int {
-  text_left + max(text_width, @steps.map(step => step.width).max() else 0) + beetle_width
+  widest = max(@summary.width, @steps.map(step => step.width()).max() else 0)
+  text_left + max(text_width, widest) + beetle_width
 }
 
 pub fn Card.height(self) -> Int { max(@step_top(@steps.size) + 8, 230) }
 
 fn Card.step_top(self, index: Size) -> Int {
-  steps_top + @steps[..index].sum(step => step.height + step_gap)
+  summary_top + @summary.height + step_gap + @steps[..index].sum(step => step.height() + step_gap)
 }
 
 pub fn Card.drawn_at(self, corner: Pixel) -> Html {
@@ -76,17 +110,25 @@ pub fn Card.drawn_at(self, corner: Pixel) -> Html {
     parts.push(
       if is_change { marks.badge(stops[index], index) } else { marks.journey_end(stops[index]) }
     )
-    parts.push(step.drawn_at(Pixel { x: text_left, y: @step_top(index) }))
+    top = @step_top(index)
+    parts.push(step.action.drawn_at(Pixel { x: text_left, y: top }))
+    if step.ride is some(ride) {
+      parts.push(faint(ride, Pixel { x: text_left, y: top + step.action.height }))
+    }
   }
 
   """
     <g id="directions" transform="translate({corner.x} {corner.y})">
     <rect width="{@width()}" height="{@height()}" rx="14" fill="#fffefa" stroke="{palette.ink}" stroke-width="2"/>
     <text x="26" y="42" font-size="22" font-weight="bold">Directions for a beetle</text>
-    <text x="26" y="67" font-size="16" fill="{palette.faint_ink}">{@summary}</text>
+    {faint(@summary, Pixel { x: 25, y: summary_top })}
     {parts}{beetle(Pixel { x: @width() - beetle_width / 2 - 8, y: @height() / 2 + 8 })}
     </g>
     """
+}
+
+fn faint(block: Block, top_left: Pixel) -> Html {
+  "<g fill='{palette.faint_ink}'>{block.drawn_at(top_left)}</g>"
 }
 
 // Even its legs keep to the bends of a transit line.

@@ -10,7 +10,6 @@ import ./page { Box, Pixel }
 import ./palette
 import ./scenery
 import ./station { Station }
-import ./stations
 
 const margin = 70
 const title_height = 110
@@ -18,10 +17,9 @@ const panels_top = 80  // Far enough under the ground to leave room for the door
 const panel_gap = 35
 const narrowest_key = 595
 
-pub fn poster(map: Network) -> Text {
-  signs = stations.sign(map)
+pub fn poster(map: Network, signs: Board) -> Text {
   content = extent(map, signs)
-  card = Card(map, signs)
+  card = Card(map.scenic, map.line_names, signs)
 
   // The key fills the room beside the card, and widens the sheet if even one column won't fit.
   room = max(content.right - content.left - card.width() - panel_gap, narrowest_key)

@@ -11,6 +11,9 @@ pub fn Leg.start(self) -> Point { @points[0] }
 
 pub fn Leg.end(self) -> Point { @points[@points.size - 1] }
 
+// A beetle takes a minute to walk from one lattice point to the next.
+pub fn Leg.minutes(self) -> Int { @points.size - 1 }
+
 pub data Journey { legs: List<Leg> } where legs.size >= 1
 
 pub fn Journey.last_leg(self) -> read Leg { @legs[@legs.size - 1] }

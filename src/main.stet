@@ -1,10 +1,12 @@
 import cli
 import io
 import system
+import ./directions { Directions }
 import ./drawing
 import ./errands
 import ./growth { Dial, Rules }
 import ./network
+import ./stations
 
 const usual = Rules {}
 
@@ -17,6 +19,7 @@ data Options {
   forking: Dial = usual.forking,  // 0 to 10: more twigs on each weed
   curl: Dial = usual.curl,        // 0 to 10: how far each twig curls inward
   seed: Int = usual.seed,         // grow different weeds from the same words
+  directions: Bool,               // print the beetle's directions instead of the map
 }
 
 Options is cli.Cli { errands as "ERRAND", out as "-o --out" }
@@ -45,8 +48,20 @@ fn main() -> u8 {
   }
 
   Options { wind, forking, curl, seed, .. } = options
-  svg = drawing.poster(network.build(list, Rules { wind, forking, curl, seed }))
-  io.save_or_print(options.out?.path(), add => add(svg)) catch e {
+  map = network.build(list, Rules { wind, forking, curl, seed })
+  signs = stations.sign(map)
+
+  // The map goes first, so that no directions are printed if it can't be saved.
+  {
+    if options.out is not none or not options.directions {
+      svg = drawing.poster(map, signs)
+      io.save_or_print(options.out?.path(), add => add(svg))
+    }
+
+    if options.directions {
+      io.write_stdout(Directions(map.scenic, map.line_names, signs).printed())
+    }
+  } catch e {
     return io.report(1, "doormat: {e}")
   }
 

@@ -115,3 +115,33 @@ test "names that only differ in capitals are told apart, and keep their capitals
       == ["Bank", "BANK Again", "Bank 3", "OPEN AIR Again"]
   })
 }
+
+const five = "go to the post office\ncall the dentist\nbank\nbuy milk\ndry cleaning\n"
+
+test "--directions prints the scenic journey, and what each leg passes" with scenarios {
+  stdout = """
+    Doormat to Open Air, with three changes
+    From Doormat, take the Post Office line.
+      16 minutes, non-stop.
+    At Dither Cross, change to the Call Dentist line.
+      28 minutes, through Slipper Corner, Call Dentist By Friday.
+    At Kettle Circus, change to the Bank line.
+      11 minutes, non-stop.
+    At Biscuit Green, change to the Buy Milk line.
+      38 minutes, through Dawdle Junction, Teapot End.
+    Alight at Open Air. Allow 93 minutes, on six legs.
+
+    """
+  with_tool(() => {
+    expect run_command("--directions", input: five) == CommandResult { stdout }
+  })
+}
+
+test "--directions with -o saves the map too, and prints nothing if it can't" with scenarios {
+  with_tool(() => {
+    expect run_command("bank --directions -o map.svg") == run_command("bank --directions")
+    expect scenarios.read_file("map.svg") == run_command("bank").stdout
+    unsaved = run_command("bank --directions -o nowhere/map.svg")
+    expect unsaved.exit_code == 1 and unsaved.stdout == ""
+  })
+}

@@ -14,7 +14,7 @@ test "every line has its three stops, and every change has a name" (count: Count
 
   expect signs.name_at(map.doormat) == "Doormat"
   expect signs.name_at(map.open_air()) == "Open Air"
-  expect map.scenic.changes().all(at => not signs.name_at(at).is_empty())
+  expect map.scenic.changes().all(at => signs.name_at(at) is some(name) and not name.is_empty())
   expect Set.of(signs.stations.map(station => station.at)).size == signs.stations.size
 }
 

@@ -305,11 +305,18 @@ def check_panels(root):
     key, card = with_id(root, "notices"), with_id(root, "directions")
     frame = card.find(SVG + "rect")
     card_area = 0, 0, int(frame.get("width")), int(frame.get("height"))
-    assert all(holds(card_area, box(step)) for step in card.findall(SVG + "svg")), "a step is off the card"
+    texts = [box(text) for text in card.iter(SVG + "svg")]
+    assert all(holds(card_area, text) for text in texts), "a step is off the card"
+    assert all(above[3] <= below[1] for above, below in zip(texts, texts[1:])), "a step is hidden"
     areas = [on_sheet(key, box(text)) for text in key.iter(SVG + "svg")] + [on_sheet(card, card_area)]
     assert all(holds((left, top, left + width, top + height), area) for area in areas), "a panel is off the sheet"
     for a, b in itertools.combinations(areas, 2):
         assert a[2] <= b[0] or b[2] <= a[0] or a[3] <= b[1] or b[3] <= a[1], "part of the key is hidden"
+
+
+def check_card(root, printed):
+    said = [words(block) for block in with_id(root, "directions").iter(SVG + "svg")]
+    assert said == [row.removeprefix("  ") for row in printed.splitlines()], "the card has other words"
 
 
 def check(errands, *options):
@@ -329,6 +336,7 @@ def check(errands, *options):
     check_names(root)
     check_clearance(root)
     check_panels(root)
+    check_card(root, draw(errands, [*options, "--directions"]).decode())
 
 
 if __name__ == "__main__":
