@@ -1,0 +1,123 @@
+import random
+import ./grid { Heading }
+import ./growth { Rules }
+import ./samples { heap_of }
+
+// The ticket's order, which owes nothing to `Cost`. The least is the best.
+fn rank(legs: [Leg], request: Request) -> List<Int> {
+  lengths: List<Int> = legs.map(leg => leg.points.size - 1)
+  var order: List<Int> = [legs.size, lengths.sum()]
+  if request.in_hurry { order.reverse() }
+  order.push(legs[1..].count(leg => not request.named.has(leg.start())))
+  order + lengths
+}
+
+// Tries every way to go on from these legs that doesn't change twice at one point, and gives up on
+// one only when it's already worse than the best so far.
+fn try_all(
+  legs: [Leg],
+  request: Request,
+  weeds: [Weed],
+  places: [Interchange],
+  edit least: List<Int>?,
+) {
+  at = legs.last()?.end() else request.from
+  if not legs.is_empty() and least is some(known) and known < rank(legs, request) { return }
+  if at == request.to {
+    least = rank(legs, request)
+    return
+  }
+
+  for line, weed in weeds {
+    if request.avoided.has(line) or not weed.knots.has(at) or legs.last()?.line == line { continue }
+    for stop in [request.to] + places.map(place => place.at) {
+      if stop == at or not weed.knots.has(stop) or legs.any(leg => leg.start() == stop) { continue }
+      points = weed.route(weed.knot_at(at), weed.knot_at(stop)).map(knot => weed.knots[knot])
+      try_all(legs + [Leg { line, points }], request, weeds, places, edit least)
+    }
+  }
+}
+
+fn expect_best(request: Request, weeds: [Weed]) {
+  places = interchanges.find(weeds)
+  var least: List<Int>? = none
+  try_all([], request, weeds, places, edit least)
+  found = best(request, weeds, places)
+  expect found.map(way => rank(way.legs, request)) == least
+  if found is some(way) {
+    expect way.is_traceable(request.from, weeds, places) and way.end() == request.to
+    expect not way.legs.any(leg => request.avoided.has(leg.line))
+  }
+}
+
+// Its ends are often interchanges, and about half of those have names.
+fn expect_best_at_random(weeds: [Weed], seed: u64) {
+  var rng = random.new(seed)
+  rings = interchanges.find(weeds).map(place => place.at)
+  for _ in 0..12 {
+    ends = rings + weeds.map(weed => weed.knots[rng.below(weed.knots.size)]) + [weeds[0].knots[0]]
+    request = Request {
+      from: ends[rng.below(ends.size)],
+      to: ends[rng.below(ends.size)],
+      avoided: Set.of(List.filled_by(rng.below(3), _ => Size(rng.below(weeds.size)))),
+      in_hurry: rng.chance(0.5),
+      named: Set.of(rings.filter(_ => rng.chance(0.5))),
+    }
+
+    if request.from != request.to { expect_best(request, weeds) }
+  }
+}
+
+type Few = Int where 1 <= it <= 5
+
+test "on a heap, no journey is better, and none is missed" (count: Few, rules: Rules, seed: u64) {
+  expect_best_at_random(heap_of(count, rules).weeds, seed)
+}
+
+fn twig(x: Int, y: Int, headings: [Heading]) -> Weed {
+  var weed = Weed(Point { x, y }, 1)
+  for knot, heading in headings { _ = weed.extend(knot, heading) }
+  weed
+}
+
+test "on a grid of streets, where many journeys tie, none is better or missed" (seed: u64) {
+  var rng = random.new(seed)
+  weeds = List.filled_by(6, line => {
+    along: Heading = if line < 3 { :east } else { :north }
+    (x, y) = if line < 3 { (0, 2 * line + rng.below(2)) } else { (2 * line - 6 + rng.below(2), 0) }
+    twig(x, y, List.filled(3 + rng.below(4), along))
+  })
+
+  expect_best_at_random(weeds, seed)
+}
+
+fn lines_taken(request: Request, weeds: [Weed]) -> List<Size>? {
+  (try best(request, weeds, interchanges.find(weeds))).legs.map(leg => leg.line)
+}
+
+fn from_origin(x: Int, y: Int) -> Request {
+  Request { from: grid.origin, to: Point { x, y }, avoided: Set(), in_hurry: false, named: Set() }
+}
+
+test "a tie goes to named interchanges, and then to the first leg that's shorter" {
+  // A stalk leads to a ladder, whose rungs are lines 3 and 4.
+  weeds = [
+    twig(0, 0, [:north]),
+    twig(0, 1, [:east, :east, :east, :east]),
+    twig(1, 3, [:east, :east, :east]),
+    twig(3, 1, [:north, :north]),
+    twig(1, 1, [:north, :north]),
+  ]
+  request = from_origin(4, 3)
+  expect lines_taken(request, weeds) == [0, 1, 4, 2]
+  expect lines_taken(Request { ..request, named: Set.of([Point { x: 3, y: 3 }]) }, weeds)
+    == [0, 1, 3, 2]
+  expect lines_taken(Request { ..request, from: request.to, to: request.from }, weeds)
+    == [2, 3, 1, 0]
+}
+
+test "in a hurry, the beetle leaves a line and joins it again" {
+  weeds = [twig(0, 0, [:east, :north, :east, :east, :south, :east]), twig(1, 0, [:east, :east])]
+  expect lines_taken(from_origin(4, 0), weeds) == [0]
+  expect lines_taken(Request { ..from_origin(4, 0), in_hurry: true }, weeds) == [0, 1, 0]
+}
