@@ -9,7 +9,7 @@ test "each step names the station where its leg starts, and the line that it's o
   expect said.size == map.scenic.legs.size + 1
   expect said[0] == "From Doormat, take the Shop 0 line."
   for index in 1..map.scenic.legs.size {
-    station = signs.stations.first_where(each => each.kind == :change(index)) else panic("no badge")
+    station = signs.stations.filter(each => each.kind == :change)[index - 1]
     leg = map.scenic.legs[index]
     expect station.at == leg.start()
     expect said[index] == "At {station.name}, change to the Shop {leg.line} line."

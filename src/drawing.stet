@@ -3,6 +3,8 @@
 import markup
 import ./board { Board }
 import ./directions { Card }
+import ./enquiry { Plan }
+import ./journey { Journey }
 import ./marks
 import ./network { Network }
 import ./notices { Key }
@@ -17,13 +19,13 @@ const panels_top = 80  // Far enough under the ground to leave room for the door
 const panel_gap = 35
 const narrowest_key = 595
 
-pub fn poster(map: Network, signs: Board) -> Text {
+pub fn poster(map: Network, signs: Board, plan: Plan) -> Text {
   content = extent(map, signs)
-  card = Card(map.scenic, map.line_names, signs)
+  card = Card(plan.way, map.line_names, signs)
 
   // The key fills the room beside the card, and widens the sheet if even one column won't fit.
   room = max(content.right - content.left - card.width() - panel_gap, narrowest_key)
-  key = Key(map, room)
+  key = Key(map, plan.avoided, room)
   card_left = content.left + max(room, key.width()) + panel_gap
   right = card_left + card.width() + margin
   sheet = Box {
@@ -41,15 +43,16 @@ pub fn poster(map: Network, signs: Board) -> Text {
     <rect x="{sheet.left}" y="{sheet.top}" width="{width}" height="{height}" fill="{palette.paper}"/>
     {title(sheet)}
     {scenery.sky(Pixel { x: right - margin - 46, y: sheet.top + margin + 26 }, map.rules.wind)}
-    {journey_glow(map)}
+    {journey_glow(plan.way)}
     {scenery.ground(sheet)}
     {scenery.doormat(map.doormat)}
     {scenery.cottage()}
     {lines(map)}
-    {footprints(map)}
+    {footprints(plan.way)}
     {leaders(signs)}
     {interchange_rings(map)}
     {signs.stations.map(station => mark(station))}
+    {journey_marks(plan.way)}
     <g id="names">
     {signs.stations.map(named => named.block.drawn_in(named.box, named.align))}</g>
     {key.drawn_at(Pixel { x: content.left, y: panels_top })}
@@ -100,16 +103,16 @@ fn interchange_rings(map: Network) -> Html {
 }
 
 // The journey is marked twice: by a highlighter under the lines, and by footprints along them.
-fn journey_glow(map: Network) -> Html {
-  data = map.scenic.legs.map(leg => page.rounded_path(leg.points)).join("")
+fn journey_glow(way: Journey) -> Html {
+  data = way.legs.map(leg => page.rounded_path(leg.points)).join("")
   """
     <path d="{data}" fill="none" stroke="{palette.highlight}" stroke-width="18" stroke-linecap="round" stroke-linejoin="round"/>
     """
 }
 
-fn footprints(map: Network) -> Html {
+fn footprints(way: Journey) -> Html {
   var legs = List<Html>()
-  for leg in map.scenic.legs {
+  for leg in way.legs {
     legs.push("<path class='leg' d='{page.rounded_path(leg.points)}'/>\n")
   }
 
@@ -117,6 +120,12 @@ fn footprints(map: Network) -> Html {
     <g fill="none" stroke="#fff" stroke-width="2.6" stroke-linecap="round" stroke-dasharray="0.1 7">
     {legs}</g>
     """
+}
+
+fn journey_marks(way: Journey) -> List<Html> {
+  var found = List<Html>()
+  for index, at in way.changes() { found.push(marks.badge(page.pixel(at), index + 1)) }
+  found
 }
 
 fn leaders(signs: Board) -> Html {
@@ -133,12 +142,12 @@ fn leaders(signs: Board) -> Html {
 fn mark(station: Station) -> Html {
   at = page.pixel(station.at)
   match station.kind {
-    :interchange => ""  // It has its ring already, whether or not there was room to name it.
+    // It has its ring already, whether or not there was room to name it.
+    :interchange | :change => ""
     :stop(_, _) | :terminus(_, _) => {
       bar = station.kind.bar(station.at) else panic("a stop has a bar")
       marks.bar(bar.line, bar.from, bar.to)
     }
-    :change(number) => marks.badge(at, number)
     :doormat | :open_air => marks.journey_end(at)
   }
 }

@@ -28,7 +28,7 @@ pub fn read(line: Str) -> Errand? {
   Errand { words: unicode.name_key(words.join(" ")), place: place_name(words) }
 }
 
-fn visible_words(line: Str) -> List<Text> {
+pub fn visible_words(line: Str) -> List<Text> {
   var words = List<Text>()
   for typed in unicode.split_where(line, is_gap) {
     word = unicode.split_where(typed, is_layout_hint).join("")

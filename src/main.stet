@@ -3,6 +3,7 @@ import io
 import system
 import ./directions { Directions }
 import ./drawing
+import ./enquiry { Enquiry }
 import ./errands
 import ./growth { Dial, Rules }
 import ./network
@@ -19,10 +20,20 @@ data Options {
   forking: Dial = usual.forking,  // 0 to 10: more twigs on each weed
   curl: Dial = usual.curl,        // 0 to 10: how far each twig curls inward
   seed: Int = usual.seed,         // grow different weeds from the same words
+  from: Text?,                    // plan the best journey from here (default: Doormat)
+  to: Text?,                      // plan the best journey to here (default: Open Air)
+  avoid: List<Text>,              // plan the best journey that doesn't ride this line
+  hurry: Bool,                    // plan the quickest journey, however many changes it has
   directions: Bool,               // print the beetle's directions instead of the map
 }
 
-Options is cli.Cli { errands as "ERRAND", out as "-o --out" }
+Options is cli.Cli {
+  errands as "ERRAND",
+  out as "-o --out",
+  from as "--from STATION",
+  to as "--to STATION",
+  avoid as "--avoid LINE"
+}
 
 fn read_lines() -> List<Text> {
   var lines = List<Text>()
@@ -47,19 +58,23 @@ fn main() -> u8 {
     return io.report(2, "doormat: no errands were given, so the door is clear")
   }
 
-  Options { wind, forking, curl, seed, .. } = options
+  Options { wind, forking, curl, seed, from, to, avoid, hurry, .. } = options
   map = network.build(list, Rules { wind, forking, curl, seed })
   signs = stations.sign(map)
+  plan = Enquiry { from, to, avoid, hurry }.answer(map, signs) catch refusal {
+    io.print_error("doormat: {refusal.message()}")  // `io.report` would escape what was typed.
+    return if refusal is :no_journey { 1 } else { 2 }
+  }
 
   // The map goes first, so that no directions are printed if it can't be saved.
   {
     if options.out is not none or not options.directions {
-      svg = drawing.poster(map, signs)
+      svg = drawing.poster(map, signs, plan)
       io.save_or_print(options.out?.path(), add => add(svg))
     }
 
     if options.directions {
-      io.write_stdout(Directions(map.scenic, map.line_names, signs).printed())
+      io.write_stdout(Directions(plan.way, map.line_names, signs).printed())
     }
   } catch e {
     return io.report(1, "doormat: {e}")

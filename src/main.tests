@@ -145,3 +145,126 @@ test "--directions with -o saves the map too, and prints nothing if it can't" wi
     expect unsaved.exit_code == 1 and unsaved.stdout == ""
   })
 }
+
+test "the best journey has the fewest changes" with scenarios {
+  asked = "--from 'open  air' --to BANK --directions"
+  stdout = """
+    Open Air to Bank, with one change
+    From Open Air, take the Buy Milk line.
+      38 minutes, through Teapot End, Dawdle Junction.
+    At Biscuit Green, change to the Bank line.
+      13 minutes, non-stop.
+    Alight at Bank. Allow 51 minutes, on six legs.
+
+    """
+  with_tool(() => {
+    expect run_command(asked, input: five) == CommandResult { stdout }
+  })
+}
+
+test "with --hurry it has the fewest minutes, and may change at an unnamed ring" with scenarios {
+  asked = "--from 'Open Air' --to Bank --hurry --directions -o hurry.svg"
+  stdout = """
+    Open Air to Bank, with two changes
+    From Open Air, take the Buy Milk line.
+      28 minutes, non-stop.
+    At Teapot End, change to the Call Dentist line.
+      7 minutes, through Dawdle Junction.
+    At ring 2, change to the Bank line.
+      15 minutes, non-stop.
+    Alight at Bank. Allow 50 minutes, on six legs.
+
+    """
+  with_tool(() => {
+    expect run_command(asked, input: five) == CommandResult { stdout }
+    svg = scenarios.read_file("hurry.svg") else panic("it was saved")
+    expect svg.cut_text("id=\"directions\"").0.count("class=\"change\"") == 2
+    expect stdout.lines().all(row => svg.contains(">{row.trim()}<"))
+  })
+}
+
+test "an avoided line is closed, but its interchanges aren't" with scenarios {
+  asked =
+    "--from 'Kettle Circus' --avoid 'call dentist' --avoid 'Dry Cleaning' --directions -o avoid.svg"
+  stdout = """
+    Kettle Circus to Open Air, with one change
+    From Kettle Circus, take the Bank line.
+      11 minutes, non-stop.
+    At Biscuit Green, change to the Buy Milk line.
+      38 minutes, through Dawdle Junction, Teapot End.
+    Alight at Open Air. Allow 49 minutes, on six legs.
+
+    """
+  with_tool(() => {
+    expect run_command(asked, input: five) == CommandResult { stdout }
+    expect scenarios.read_file("avoid.svg")?.count(">Closed to beetles.<") == 2
+  })
+}
+
+test "a journey may run from one stop to another" with scenarios {
+  asked = "--from Bank --to 'Dry Cleaning' --directions"
+  stdout = """
+    Bank to Dry Cleaning, with three changes
+    From Bank, take the Bank line.
+      18 minutes, non-stop.
+    At Kettle Circus, change to the Call Dentist line.
+      19 minutes, through Call Dentist By Friday.
+    At Sofa Park, change to the Post Office line.
+      22 minutes, non-stop.
+    At Drizzle Green, change to the Dry Cleaning line.
+      8 minutes, non-stop.
+    Alight at Dry Cleaning. Allow 67 minutes, on six legs.
+
+    """
+  with_tool(() => {
+    expect run_command(asked, input: five) == CommandResult { stdout }
+  })
+}
+
+test "asking for the usual end gets the best journey, and not the scenic one" with scenarios {
+  asked = "--to 'Open Air' --directions"
+  stdout = """
+    Doormat to Open Air, with two changes
+    From Doormat, take the Post Office line.
+      23 minutes, non-stop.
+    At Sofa Park, change to the Call Dentist line.
+      31 minutes, through Call Dentist By Friday, Kettle Circus.
+    At Dawdle Junction, change to the Buy Milk line.
+      31 minutes, through Teapot End.
+    Alight at Open Air. Allow 85 minutes, on six legs.
+
+    """
+  with_tool(() => {
+    expect run_command(asked, input: five) == CommandResult { stdout }
+  })
+}
+
+test "any one of the planner's options asks for the best journey" with scenarios {
+  option = each("--from doormat", "--hurry", "--avoid 'dry cleaning'")
+  with_tool(() => {
+    expect run_command("{option} --directions", input: five).stdout
+      .starts_with("Doormat to Open Air")
+    expect run_command("{option} --directions", input: five)
+      != run_command("--directions", input: five)
+  })
+}
+
+test "a refusal says why, prints nothing and leaves the -o file alone" with scenarios {
+  (asked, exit_code, reason) = each(
+    ("--avoid 'Call Dentist'", 1, "no journey"),
+    ("--avoid 'Post Office'", 1, "no journey"),
+    ("--to Narnia --directions", 2, "Narnia"),
+    ("--from ' nar\"ni\u{200d}a  \\'", 2, " nar\"ni\u{200d}a  \\"),
+    ("--avoid 'Call Dentist' --avoid 'Bank line'", 2, "Bank line"),
+    ("--from 'open air' --avoid 'Buy Milk'", 2, "same place"),
+  )
+  with_tool(() => {
+    refusal = run_command(asked, input: five)
+    expect refusal.exit_code == exit_code
+      and refusal.stdout == ""
+      and refusal.stderr.contains(reason)
+    scenarios.write_file("map.svg", "yesterday")
+    expect run_command("{asked} -o map.svg", input: five) == refusal
+    expect scenarios.read_file("map.svg") == "yesterday"
+  })
+}

@@ -37,6 +37,8 @@ table weather(wind: Dial) -> Str {
   else  => "It is blowing a gale."
 }
 
+const closed_notice = "Closed to beetles."
+
 const name_style = Style { size: 16, is_bold: true }
 const notice_style = Style { size: 14 }
 const text_width = 310
@@ -49,9 +51,10 @@ data Entry { name: Block, notice: Block }
 // The entries are in the order that the weeds blew in, and fill one row after another.
 pub type Key { entries: List<Entry>, wind: Dial, columns: Int, column_width: Int, row_height: Int }
 
-pub fn Key.new(map: Network, width: Int) -> Key {
+pub fn Key.new(map: Network, avoided: Set<Size>, width: Int) -> Key {
   var entries = List<Entry>()
-  for line, notice in chosen_notices(map.line_names) {
+  for line, usual in chosen_notices(map.line_names) {
+    notice = if avoided.has(line) { closed_notice } else { usual }
     entries.push(Entry {
       name: name_style.wrapped("{map.line_names[line]} line", text_width),
       notice: notice_style.wrapped(notice, text_width),

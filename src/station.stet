@@ -7,7 +7,7 @@ import ./page { Box, Pixel }
 pub type Kind =
   | doormat
   | open_air
-  | change(number: Int)
+  | change  // The scenic journey changes here, so it's named in bold whatever journey is drawn.
   | interchange
   | stop(line: Size, tick: Heading)
   | terminus(line: Size, along: Heading)
@@ -32,7 +32,7 @@ pub fn Kind.bar(self, at: Point) -> Bar? {
       from: center.toward(along.turned(2), terminus_reach),
       to: center.toward(along.turned(-2), terminus_reach),
     }
-    :doormat | :open_air | :change(_) | :interchange => none
+    :doormat | :open_air | :change | :interchange => none
   }
 }
 
@@ -70,7 +70,7 @@ spec fn farthest_beside(kind: Kind) -> Int {
 // From the middle of a station to a name that's beside it.
 table name_gap(kind: Kind) -> Int {
   :doormat                                       => 22
-  :open_air or :change(_)                        => 15
+  :open_air or :change                           => 15
   :interchange or :stop(_, _) or :terminus(_, _) => 12
 }
 

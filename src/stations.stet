@@ -89,7 +89,7 @@ fn Painter.sign_journey(edit self, map: Network) {
       wanted => map.line_names.any(line => names.look(line) == names.look(wanted))
         or @board.has_name(wanted),
     )
-    @insist(name, change_style, all_around(at, :change(index + 1)))
+    @insist(name, change_style, all_around(at, :change))
   }
 }
 

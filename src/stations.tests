@@ -167,7 +167,8 @@ test "a later thin line keeps out of an earlier name" {
 
 test "the thin line from a change doesn't run through another ring" {
   map = network_for(everyday, Rules { wind: 6, forking: 5, curl: 0, seed: 97 })
-  change = sign(map).stations.first_where(named => named.kind == :change(2)) else panic("no badge")
+  change = sign(map).stations.first_where(named => named.at == map.scenic.changes()[1])
+    else panic("no badge")
   end = change.leader else page.pixel(change.at)
   for place in map.interchanges.filter(place => place.at != change.at) {
     expect not page.pixel(place.at).square(6).is_struck_by(page.pixel(change.at), end, 0)

@@ -1,0 +1,64 @@
+// The journey that someone asks for, by the names that they typed.
+
+import ./board { Board }
+import ./costs { Request }
+import ./errands
+import ./grid { Point }
+import ./journey { Journey }
+import ./names
+import ./network { Network }
+import ./search
+
+pub data Enquiry { from: Text?, to: Text?, avoid: List<Text>, hurry: Bool }
+
+pub data Plan { way: Journey, avoided: Set<Size> }
+
+pub type Refusal = unknown_station(Text) | unknown_line(Text) | same_place | no_journey
+
+pub fn Refusal.message(self) -> Text {
+  match self {
+    :unknown_station(typed) => "there's no station called \"{typed}\" on this map"
+    :unknown_line(typed) => "there's no line called \"{typed}\" on this map"
+    :same_place => "the journey starts and ends at the same place"
+    :no_journey => "there's no journey that keeps off the avoided lines"
+  }
+}
+
+pub fn Enquiry.answer(self, map: Network, signs: Board) -> Plan {
+  if @from is none and @to is none and @avoid.is_empty() and not @hurry {
+    return Plan { way: map.scenic, avoided: Set() }
+  }
+
+  request = Request {
+    from: station_called(@from else names.doormat, signs),
+    to: station_called(@to else names.open_air, signs),
+    avoided: Set.of(@avoid.map(typed => line_called(typed, map))),
+    in_hurry: @hurry,
+    named: Set.of(signs.stations.map(station => station.at)),
+  }
+
+  if request.from == request.to { fail Refusal.same_place }
+  way = search.best(request, map.heap.weeds, map.interchanges) else fail Refusal.no_journey
+  Plan { way, avoided: request.avoided }
+}
+
+fn station_called(typed: Str, signs: Board) -> Point {
+  index = meant(typed, signs.stations.map(station => station.name))
+    else fail Refusal.unknown_station(typed)
+  signs.stations[index].at
+}
+
+fn line_called(typed: Str, map: Network) -> Size {
+  meant(typed, map.line_names) else fail Refusal.unknown_line(typed)
+}
+
+// Spaces only count where two names differ by nothing else, as "Hair Cut" and "Haircut" do.
+fn meant(typed: Str, known: [Text]) -> Size? {
+  wanted = names.look(errands.visible_words(typed).join(" "))
+  looks = known.map(name => names.look(name))
+  if looks.find(wanted) is some(index) { return index }
+
+  letters = wanted.replace(" ", "")
+  unspaced = looks.map(look => look.replace(" ", ""))
+  if unspaced.count(name => name == letters) == 1 { unspaced.find(letters) } else { none }
+}

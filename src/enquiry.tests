@@ -1,0 +1,34 @@
+import ./growth { Rules }
+import ./stations
+
+test "a name matches whatever its case, spacing or invisible characters" {
+  typed = each(
+    "CAFÉ STRASSE",
+    " café \t straße\n",
+    "cafe\u{301}\u{a0}straße",
+    "caféstraße",
+    "ca fé stra ße",
+    "ca\u{200b}fé stra\u{ad}ße",
+    "\u{feff}café \u{200d} stra\u{200d}ße\u{fe0f}",
+  )
+  expect meant(typed, ["Café", "Caf\u{200d}é Straße", "Café Straße Tomorrow"]) == 1
+}
+
+test "part of a name isn't enough" {
+  expect meant(each("", " ", "\u{200d}", "Ban", "Bank line", "Bänk"), ["Bank"]) is none
+}
+
+test "spaces choose between names that differ by nothing else" {
+  known: List<Text> = ["Hair Cut", "Haircut"]
+  expect meant("hair  cut", known) == 0 and meant("haircut", known) == 1
+  expect meant("h air cut", known) is none
+}
+
+test "every station and every line answers to its own name" (line: Text) {
+  list =
+    [line[..], line[..], "hair cut", "haircut", "open air"].filter_map(text => errands.read(text))
+  map = network.build(list, Rules {})
+  signs = stations.sign(map)
+  for station in signs.stations { expect station_called(station.name, signs) == station.at }
+  for index, name in map.line_names { expect line_called(name, map) == index }
+}
