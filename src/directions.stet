@@ -4,7 +4,7 @@ import markup
 import ./board { Board }
 import ./journey { Journey, Leg }
 import ./lettering { Block, Style }
-import ./marks
+import ./marks { End }
 import ./page { Pixel }
 import ./palette
 
@@ -106,10 +106,7 @@ pub fn Card.drawn_at(self, corner: Pixel) -> Html {
   var parts = List<Html>()
   for index, line in @lines { parts.push(marks.bar(line, stops[index], stops[index + 1])) }
   for index, step in @steps {
-    is_change = 0 < index < @lines.size
-    parts.push(
-      if is_change { marks.badge(stops[index], index) } else { marks.journey_end(stops[index]) }
-    )
+    parts.push(@mark(index, stops[index]))
     top = @step_top(index)
     parts.push(step.action.drawn_at(Pixel { x: text_left, y: top }))
     if step.ride is some(ride) {
@@ -125,6 +122,12 @@ pub fn Card.drawn_at(self, corner: Pixel) -> Html {
     {parts}{beetle(Pixel { x: @width() - beetle_width / 2 - 8, y: @height() / 2 + 8 })}
     </g>
     """
+}
+
+fn Card.mark(self, step: Size, at: Pixel) -> Html {
+  if step == 0 { return End.start.drawn_at(at, marks.full_radius) }
+  if step == @lines.size { return End.finish.drawn_at(at, marks.full_radius) }
+  marks.badge(at, step, marks.full_radius)
 }
 
 fn faint(block: Block, top_left: Pixel) -> Html {

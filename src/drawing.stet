@@ -5,7 +5,7 @@ import ./board { Board }
 import ./directions { Card }
 import ./enquiry { Plan }
 import ./journey { Journey }
-import ./marks
+import ./marks { End }
 import ./network { Network }
 import ./notices { Key }
 import ./page { Box, Pixel }
@@ -51,8 +51,8 @@ pub fn poster(map: Network, signs: Board, plan: Plan) -> Text {
     {footprints(plan.way)}
     {leaders(signs)}
     {interchange_rings(map)}
-    {signs.stations.map(station => mark(station))}
-    {journey_marks(plan.way)}
+    {signs.stations.map(station => mark(station, plan.way))}
+    {journey_marks(plan.way, map, signs)}
     <g id="names">
     {signs.stations.map(named => named.block.drawn_in(named.box, named.align))}</g>
     {key.drawn_at(Pixel { x: content.left, y: panels_top })}
@@ -122,9 +122,22 @@ fn footprints(way: Journey) -> Html {
     """
 }
 
-fn journey_marks(way: Journey) -> List<Html> {
+// The names were placed around the scenic journey, so another's marks have to fit among them.
+fn journey_marks(way: Journey, map: Network, signs: Board) -> List<Html> {
+  names = signs.stations.map(named => named.box)
   var found = List<Html>()
-  for index, at in way.changes() { found.push(marks.badge(page.pixel(at), index + 1)) }
+  for (end, point) in [(End.start, way.start()), (End.finish, way.end())] {
+    at = page.pixel(point)
+    has_diamond = point == map.doormat or point == map.open_air()
+    wanted = if has_diamond { marks.radius_around_diamond } else { marks.full_radius }
+    found.push(end.drawn_at(at, marks.fitted_radius(at, wanted, names), has_diamond))
+  }
+
+  for index, point in way.changes() {
+    at = page.pixel(point)
+    found.push(marks.badge(at, index + 1, marks.fitted_radius(at, marks.full_radius, names)))
+  }
+
   found
 }
 
@@ -139,7 +152,7 @@ fn leaders(signs: Board) -> Html {
   "<path d='{data}' stroke='{palette.ink}' stroke-width='1.2'/>"
 }
 
-fn mark(station: Station) -> Html {
+fn mark(station: Station, way: Journey) -> Html {
   at = page.pixel(station.at)
   match station.kind {
     // It has its ring already, whether or not there was room to name it.
@@ -148,6 +161,8 @@ fn mark(station: Station) -> Html {
       bar = station.kind.bar(station.at) else panic("a stop has a bar")
       marks.bar(bar.line, bar.from, bar.to)
     }
-    :doormat | :open_air => marks.journey_end(at)
+    // At an end of the journey, the diamond is part of that end's mark.
+    :doormat | :open_air if station.at == way.start() or station.at == way.end() => ""
+    :doormat | :open_air => marks.diamond(at)
   }
 }

@@ -67,9 +67,13 @@ pub fn Box.is_near(self, other: Box) -> Bool {
 }
 
 pub fn Box.is_closer_than(self, distance: Int, at: Pixel) -> Bool {
+  @squared_distance(at) < distance * distance
+}
+
+pub fn Box.squared_distance(self, at: Pixel) -> Int {
   across = max(max(@left - at.x, at.x - @right), 0)
   down = max(max(@top - at.y, at.y - @bottom), 0)
-  across * across + down * down < distance * distance
+  across * across + down * down
 }
 
 // Whether a line comes within a margin of the box. It has to be level, upright or at 45 degrees.

@@ -47,6 +47,10 @@ def walk(data):
     return points
 
 
+def strokes_of(path):
+    return [walk("M" + data) for data in path.get("d").split("M")[1:]]
+
+
 def steps(points):
     return {frozenset(pair) for pair in zip(points, points[1:])}
 
@@ -137,23 +141,34 @@ def read_key(root, colors):
     return [re.fullmatch(r"(.*) line", words(entry))[1] for entry in entries]
 
 
+def discs(group, name):
+    return group.findall(SVG + f"circle[@class='{name}']")
+
+
+def check_scenic(root, line_count):
+    legs = [walk(leg.get("d")) for leg in of_class(root, "leg")]
+    assert len(legs) == min(line_count, 4)
+    assert diamonds(root) == [legs[0][0], legs[-1][-1]] and legs[0][0][1] == 0
+    said = with_id(root, "directions").findall(SVG + "svg")
+    assert words(said[0]).startswith("From Doormat,") and words(said[-1]).startswith("Alight at Open Air.")
+    assert not any(words(step).startswith("At ring ") for step in said)
+
+
 def check_journey(root, lines, colors, line_names):
     """Returns the stations that the card names."""
     legs = [walk(leg.get("d")) for leg in of_class(root, "leg")]
-    assert len(legs) == min(len(lines), 4)
-    ends = diamonds(root)
-    assert ends == [legs[0][0], legs[-1][-1]] and ends[0][1] == 0
-    changes = centers(root.findall(SVG + "circle[@class='change']"))
+    assert centers(discs(root, "start")) == [legs[0][0]] and centers(discs(root, "finish")) == [legs[-1][-1]]
+    changes = centers(discs(root, "change"))
     assert changes == [leg[-1] for leg in legs[:-1]] == [leg[0] for leg in legs[1:]]
     assert set(changes) <= set(centers(of_class(root, "interchange")))
 
     # Follow the card as the beetle would, looking up each line in the key.
     card = with_id(root, "directions")
     said = card.findall(SVG + "svg")
-    assert len(said) == len(legs) + 1 and words(said[-1]).startswith("Alight at Open Air.")
-    assert words(said[0]).startswith("From Doormat,") and len(bars(card)) == len(legs)
+    assert len(said) == len(legs) + 1 and len(bars(card)) == len(legs)
     assert badges(root) == badges(card) == [str(number) for number in range(1, len(legs))]
-    stations = [Station(pixel(ends[1]), "Open Air", 15)]
+    last = re.match(r"Alight at (.*)\. Allow ", words(said[-1]))[1]
+    stations = [Station(pixel(legs[-1][-1]), re.escape(last), 15)]
     for leg, step, bar in zip(legs, said, bars(card)):
         station, name = re.fullmatch(r"(?:From|At) (.*?), (?:take|change to) the (.*) line\.",
                                      words(step)).groups()
@@ -275,7 +290,7 @@ def check_clearance(root):
 
     for line in of_class(root, "line"):
         keep_clear(center_line(line.get("d")), 3, "a twig")
-    for ring in of_class(root, "interchange") + root.findall(SVG + "circle[@class='change']"):
+    for ring in of_class(root, "interchange") + discs(root, "change") + discs(root, "start") + discs(root, "finish"):
         keep_clear([(int(ring.get("cx")), int(ring.get("cy")))], float(ring.get("r")) + 1.25, "a ring")
     for x, y in map(pixel, diamonds(root)):
         keep_clear([(x + dx, y + side * (11 - abs(dx))) for dx in range(-11, 12) for side in [-1, 1]],
@@ -322,8 +337,7 @@ def check_card(root, printed):
 def check(errands, *options):
     print(len(errands), "errands", *options, flush=True)
     root = ElementTree.fromstring(draw(errands, options))
-    strokes = [[walk("M" + data) for data in line.get("d").split("M")[1:]]
-               for line in of_class(root, "line")]
+    strokes = [strokes_of(line) for line in of_class(root, "line")]
     assert len(strokes) == len(errands)
     weeds = [set().union(*line) for line in strokes]
     lines = [set().union(*map(steps, line)) for line in strokes]
@@ -331,6 +345,7 @@ def check(errands, *options):
     check_interchanges(root, weeds, lines)
     colors = [line.get("stroke") for line in of_class(root, "line")]
     line_names = read_key(root, colors)
+    check_scenic(root, len(lines))
     check_ties(root, check_journey(root, lines, colors, line_names)
                + check_stops(root, weeds, colors, line_names))
     check_names(root)
