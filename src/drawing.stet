@@ -18,6 +18,7 @@ const title_height = 110
 const panels_top = 80  // Far enough under the ground to leave room for the doormat's name.
 const panel_gap = 35
 const narrowest_key = 595
+const highlight_width = 18
 
 pub fn poster(map: Network, signs: Board, plan: Plan) -> Text {
   content = extent(map, signs)
@@ -43,7 +44,8 @@ pub fn poster(map: Network, signs: Board, plan: Plan) -> Text {
     <rect x="{sheet.left}" y="{sheet.top}" width="{width}" height="{height}" fill="{palette.paper}"/>
     {title(sheet)}
     {scenery.sky(Pixel { x: right - margin - 46, y: sheet.top + margin + 26 }, map.rules.wind)}
-    {journey_glow(plan.way)}
+    {highlight(plan.way)}
+    {clearings(plan.way, signs)}
     {scenery.ground(sheet)}
     {scenery.doormat(map.doormat)}
     {scenery.cottage()}
@@ -102,12 +104,30 @@ fn interchange_rings(map: Network) -> Html {
   "<g fill='#fff' stroke='{palette.ink}' stroke-width='2.5'>\n{rings}</g>"
 }
 
-// The journey is marked twice: by a highlighter under the lines, and by footprints along them.
-fn journey_glow(way: Journey) -> Html {
+// The journey is marked twice: by a highlight under the lines, and by footprints along them. The
+// highlight's dark middle shows beside a pale line, and its yellow edge beside a dark one.
+fn highlight(way: Journey) -> Html {
   data = way.legs.map(leg => page.rounded_path(leg.points)).join("")
   """
-    <path d="{data}" fill="none" stroke="{palette.highlight}" stroke-width="18" stroke-linecap="round" stroke-linejoin="round"/>
+    <g id="highlight" fill="none" stroke-linecap="round" stroke-linejoin="round">
+    <path d="{data}" stroke="{palette.highlight}" stroke-width="{highlight_width}"/>
+    <path d="{data}" stroke="{palette.ink}" stroke-width="11"/>
+    </g>
     """
+}
+
+// A name may be nearer to a line than the highlight reaches, so the paper is put back behind it.
+fn clearings(way: Journey, signs: Board) -> Html {
+  passed = way.legs.flat_map(leg => leg.points).map(point => page.pixel(point))
+  var data = ""
+  for named in signs.stations {
+    box = named.box
+    if passed.any(at => box.is_closer_than(page.cell + highlight_width / 2, at)) {
+      data.add("M{box.left} {box.top}H{box.right}V{box.bottom}H{box.left}z")
+    }
+  }
+
+  "<path id='clearings' d='{data}' fill='{palette.paper}'/>"
 }
 
 fn footprints(way: Journey) -> Html {

@@ -30,7 +30,8 @@ def check(errands, plain, options, avoided=()):
     """Returns the picture, and the stations that its card names."""
     options = options + [f"--avoid={name}" for name in avoided]
     print(len(errands), "errands", *options, flush=True)
-    root = drawn(errands, options)
+    printed = picture.draw(errands, options + ["--directions", "-o", "journey.svg"]).decode()
+    root = ElementTree.parse("journey.svg").getroot()
     assert network(root) == network(plain), "asking for a journey changed the map"
 
     twigs = of_class(root, "line")
@@ -42,8 +43,9 @@ def check(errands, plain, options, avoided=()):
                   for name, line in zip(names, twigs)]
     stations = picture.check_journey(root, open_lines, colors, names)
     picture.check_clearance(root)
+    picture.check_highlight(root, colors)
     picture.check_panels(root)
-    picture.check_card(root, picture.draw(errands, options + ["--directions"]).decode())
+    picture.check_card(root, printed)
     return root, stations
 
 

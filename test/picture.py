@@ -2,6 +2,8 @@
 """Runs the built program, and checks the rules in NOTES.md against the SVG alone."""
 
 import collections
+import colorsys
+import functools
 import itertools
 import math
 import os
@@ -246,6 +248,7 @@ def check_names(root):
         assert a[2] < b[0] or b[2] < a[0] or a[3] < b[1] or b[3] < a[1], "two names overlap"
 
 
+@functools.lru_cache(maxsize=64)
 def center_line(data):
     """Returns points at most a pixel apart along a path, with its curves as they're drawn."""
     curves, at = set(), None  # A line's strokes share most of their curves.
@@ -303,6 +306,43 @@ def check_clearance(root):
         keep_clear([at for at in points if math.dist(at, end) > 1], 0.6, "a thin line")
 
 
+def luminance(color):
+    if color.startswith("hsl"):
+        hue, saturation, lightness = map(int, re.findall(r"\d+", color))
+        channels = colorsys.hls_to_rgb(hue / 360, lightness / 100, saturation / 100)
+    else:
+        channels = [byte / 255 for byte in bytes.fromhex(color[1:])]
+    linear = [c / 12.92 if c <= 0.04045 else ((c + 0.055) / 1.055) ** 2.4 for c in channels]
+    return 0.2126 * linear[0] + 0.7152 * linear[1] + 0.0722 * linear[2]
+
+
+def contrast(one, other):
+    """As WCAG defines it, which asks for 3 between the parts of a picture."""
+    dark, light = sorted([luminance(one), luminance(other)])
+    return (light + 0.05) / (dark + 0.05)
+
+
+def check_highlight(root, colors):
+    """It follows the footprints alone, stands out from every line, and is never behind a name."""
+    bands, clearings = with_id(root, "highlight"), with_id(root, "clearings")
+    route = "".join(leg.get("d") for leg in of_class(root, "leg"))
+    assert all(band.get("d") == route for band in bands), "the highlight leaves the journey"
+    widths = [int(band.get("stroke-width")) for band in bands] + [6]
+    assert all(under >= over + 4 for under, over in zip(widths, widths[1:])), "a band is hidden"
+    for color in colors:
+        assert any(contrast(color, band.get("stroke")) >= 3 for band in bands), f"it's faint on {color}"
+
+    assert list(root).index(clearings) == list(root).index(bands) + 1
+    assert clearings.get("fill") == root.find(SVG + "rect").get("fill")
+    points = center_line(route)
+    for block in with_id(root, "names"):
+        left, top, right, bottom = area = box(block)
+        if all(gap(at, area) > 100 + widths[0] for at in points[::100]):
+            continue  # The points are at most a pixel apart, so none of the others is near either.
+        assert (f"M{left} {top}H{right}V{bottom}H{left}z" in clearings.get("d")
+                or all(gap(at, area) > widths[0] / 2 for at in points)), f"{words(block)} is highlighted"
+
+
 def corner(panel):
     return tuple(map(int, re.fullmatch(r"translate\((-?\d+) (-?\d+)\)", panel.get("transform")).groups()))
 
@@ -350,6 +390,7 @@ def check(errands, *options):
                + check_stops(root, weeds, colors, line_names))
     check_names(root)
     check_clearance(root)
+    check_highlight(root, colors)
     check_panels(root)
     check_card(root, draw(errands, [*options, "--directions"]).decode())
 
