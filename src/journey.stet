@@ -35,14 +35,14 @@ pub spec fn can_be_traced(legs: [Leg], from: Point, weeds: [Weed], places: [Inte
 }
 
 // The leg never jumps, and never leaves the twigs of the line that it names.
-spec fn stays_on_line(leg: Leg, weeds: [Weed]) -> Bool {
+pub spec fn stays_on_line(leg: Leg, weeds: [Weed]) -> Bool {
   leg.line < weeds.size and every step in 1..leg.points.size {
     grid.is_step(leg.points[step - 1], leg.points[step])
       and weed.has_twig(weeds[leg.line], leg.points[step - 1], leg.points[step])
   }
 }
 
-spec fn is_change(before: Leg, after: Leg, places: [Interchange]) -> Bool {
+pub spec fn is_change(before: Leg, after: Leg, places: [Interchange]) -> Bool {
   before.end() == after.start() and any place in places {
     place.at == after.start()
       and ((place.lower == before.line and place.upper == after.line)

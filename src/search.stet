@@ -1,14 +1,11 @@
 // Finds the best journey between two points, by Dijkstra's search. It works back from the end,
 // since a tie goes to the shortest first leg.
 
+import ./audit { Seat }
 import ./costs { Cost, Request }
-import ./grid { Point }
 import ./interchanges { Interchange }
 import ./journey { Journey, Leg }
 import ./weed { Weed }
-
-// Where the beetle is, and which line it's on.
-data Seat { line: Size, at: Point }
 
 // `next` is the first move of a way to the end that has this cost.
 data Lead { seat: Seat, cost: Cost, next: Seat? }
@@ -19,9 +16,15 @@ data Survey { cost: Map<Seat, Cost> = Map(), next: Map<Seat, Seat> = Map() }
 // Returns none if the avoided lines leave no way. `places` has to be the weeds' interchanges.
 pub fn best(request: Request, weeds: [Weed], places: [Interchange]) -> Journey? {
   require request.from != request.to
+  claim audit.is_best(result, request, weeds, places)
 
   survey = Survey(request, weeds, places)
-  survey.followed_from(try survey.best_start(request, weeds.size))
+  found = survey.best_start(request, weeds.size).map(start => survey.followed_from(start))
+  if not audit.passes(found, survey.cost, request, weeds, places) {
+    panic("the search missed the best journey")
+  }
+
+  found
 }
 
 fn Survey.new(request: Request, weeds: [Weed], places: [Interchange]) -> Survey {

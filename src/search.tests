@@ -1,5 +1,5 @@
 import random
-import ./grid { Heading }
+import ./grid { Heading, Point }
 import ./growth { Rules }
 import ./samples { heap_of }
 
@@ -120,4 +120,15 @@ test "in a hurry, the beetle leaves a line and joins it again" {
   weeds = [twig(0, 0, [:east, :north, :east, :east, :south, :east]), twig(1, 0, [:east, :east])]
   expect lines_taken(from_origin(4, 0), weeds) == [0]
   expect lines_taken(Request { ..from_origin(4, 0), in_hurry: true }, weeds) == [0, 1, 0]
+}
+
+test "the audit rejects a worse journey, a closed line and a false \"no journey\"" {
+  weeds = [twig(0, 0, [:east, :north, :east, :east, :south, :east]), twig(1, 0, [:east, :east])]
+  places = interchanges.find(weeds)
+  hurry = Request { ..from_origin(4, 0), in_hurry: true }
+  closed = Request { ..hurry, avoided: Set.of([Size(1)]) }
+  known = Survey(each(hurry, closed), weeds, places).cost
+  expect not audit.passes(best(closed, weeds, places), known, hurry, weeds, places)
+  expect not audit.passes(best(hurry, weeds, places), known, closed, weeds, places)
+  expect not audit.passes(none, each(known, Map()), hurry, weeds, places)
 }
