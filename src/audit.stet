@@ -174,20 +174,12 @@ fn is_settled(
   claim if result { settled(known, request, weeds, places) }
 
   for line, twigs in weeds {
-    invariant every done: Size {
-      if done < line and not request.avoided.has(done) {
-        line_settled(known, done, weeds[done], request)
-      }
-    }
-
     if not request.avoided.has(line) and not is_line_settled(known, line, twigs, request) {
       return false
     }
   }
 
-  for index, place in places {
-    invariant every done in places[..index] { ring_settled(known, done, request) }
-
+  for place in places {
     if request.avoided.has(place.lower) or request.avoided.has(place.upper) { continue }
     lower = Seat { line: place.lower, at: place.at }
     if has_shortcut(known, lower, Seat { line: place.upper, at: place.at }, request) {
@@ -257,10 +249,6 @@ proof fn covers_a_move(
   require covers(known, to, rest, request)
   claim covers(known, from, with_move(rest, from, to, request), request)
 
-  prove gains_nothing(known, from, to, request)
-  prove ([rest.this_leg] + rest.later_legs)[1..] == rest.later_legs
-  prove ([known[to].this_leg] + known[to].later_legs)[1..] == known[to].later_legs
-
   costs.no_better_is_transitive(
     with_move(rest, from, to, request),
     with_move(exact(known[to]), from, to, request),
@@ -292,7 +280,6 @@ proof fn covers_a_leg(
     covers_a_leg(known, request, weeds, leg, gone + 1, rest)
     from = Seat { line: leg.line, at: leg.points[gone] }
     to = Seat { line: leg.line, at: leg.points[gone + 1] }
-    prove from.at != to.at and weed.has_twig(weeds[leg.line], from.at, to.at)
     covers_a_move(known, request, from, to, with_steps(rest, leg.points.size - 2 - gone))
   }
 }
@@ -317,32 +304,14 @@ proof fn covers_the_rest(
 
   leg = legs[index]
   prove journey.stays_on_line(leg, weeds)
-  prove line_settled(known, leg.line, weeds[leg.line], request)
-  tally_by_leg(legs[index..], request.named)
   if index == legs.size - 1 {
-    prove weed.has_twig(weeds[leg.line], leg.points[leg.points.size - 2], leg.end())
-    prove weeds[leg.line].knots.has(request.to)
     covers_a_leg(known, request, weeds, leg, 0, exact(costs.arrived))
   } else {
     covers_the_rest(known, request, weeds, places, legs, index + 1)
     from = Seat { line: leg.line, at: leg.end() }
     to = Seat { line: legs[index + 1].line, at: legs[index + 1].start() }
     rest = tally(legs[index + 1..], request.named)
-    prove journey.is_change(leg, legs[index + 1], places)
-    prove legs[index..][1..] == legs[index + 1..]
     covers_a_move(known, request, from, to, rest)
     covers_a_leg(known, request, weeds, leg, 0, with_move(rest, from, to, request))
   }
-}
-
-proof fn tally_by_leg(legs: [Leg], named: Set<Point>) {
-  require legs.size >= 1
-  claim tally(legs, named) == with_steps(
-    if legs.size == 1 {
-      exact(costs.arrived)
-    } else {
-      with_change(tally(legs[1..], named), named.has(legs[1].start()))
-    },
-    legs[0].points.size - 1,
-  )
 }

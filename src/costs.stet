@@ -60,8 +60,6 @@ fn has_shorter_leg_first(one: [Int], other: [Int]) -> Bool {
   claim result == comes_first(one, other)
 
   for leg in 0..min(one.size, other.size) {
-    invariant comes_first(one, other) == comes_first(one[leg..], other[leg..])
-
     if one[leg] != other[leg] { return one[leg] < other[leg] }
   }
 

@@ -42,7 +42,7 @@ pub spec fn stays_on_line(leg: Leg, weeds: [Weed]) -> Bool {
   }
 }
 
-pub spec fn is_change(before: Leg, after: Leg, places: [Interchange]) -> Bool {
+spec fn is_change(before: Leg, after: Leg, places: [Interchange]) -> Bool {
   before.end() == after.start() and any place in places {
     place.at == after.start()
       and ((place.lower == before.line and place.upper == after.line)
