@@ -19,9 +19,45 @@ With no errands on the command line, it reads one from each line of standard inp
 | `--curl 0..10` | 5 | Curls the twigs further inward |
 | `--seed N` | 0 | Grows different weeds from the same words |
 | `-o FILE` | | Saves the map instead of printing it |
+| `--from STATION` | Doormat | Plans the best journey from this station |
+| `--to STATION` | Open Air | Plans the best journey to this station |
+| `--avoid LINE` | | Closes a line to beetles, and may be repeated |
+| `--hurry` | | Plans the quickest journey, however many changes it has |
+| `--directions` | | Prints the directions instead of the map, which `-o` still saves |
 
 It exits with 2 for a bad option, an empty list or input that can't be read as UTF-8, and with 1 if
 it can't write the map. A hundred errands take half a second, and a thousand about 25 seconds.
+
+## Planning a journey
+
+    $ out/doormat "go to the post office" "call the dentist" bank "buy milk" "dry cleaning" \
+        --from "open air" --to bank --hurry --directions -o hurry.svg
+    Open Air to Bank, with two changes
+    From Open Air, take the Buy Milk line.
+      28 minutes, non-stop.
+    At Teapot End, change to the Call Dentist line.
+      7 minutes, through Dawdle Junction.
+    At ring 2, change to the Bank line.
+      15 minutes, non-stop.
+    Alight at Bank. Allow 50 minutes, on six legs.
+
+Any of `--from`, `--to`, `--avoid` and `--hurry` asks for the best journey. With none of them, the
+beetle takes the scenic one. Name a station as the map does, and a line as the key does but without
+its final " line". Case, spacing and invisible characters don't matter. Join a name that looks like
+an option to its own, as in `--to=-milk`.
+
+A grid step takes a minute, and a change takes no time. The best journey has the fewest changes and
+then the fewest minutes, or the other way round with `--hurry`. Among equals, it has the fewest
+changes at unnamed interchanges, then the shortest first leg, then the shortest second, and so on.
+An avoided line's interchanges can still be used on other lines.
+
+The weeds and the stations stay as they are. The journey is edged in ink and yellow, from a green
+disc with a triangle to a red one with a square. Its changes are the numbered rings, so "ring 2" is
+the second change, at an interchange with no name.
+
+It exits with 2 for an unknown station or line, or a journey that ends where it starts, and with 1
+if the avoided lines leave no journey. Then there's no map and no directions, and any `-o` file is
+left alone.
 
 ## Pasting a to-do list
 
@@ -66,15 +102,27 @@ layout is written out as SVG.
 - The search for room for a name that has to appear always ends, with the name on the map.
 
 **Checked on every run,** so the program would stop rather than draw a map that breaks it
-- The beetle's journey starts at Doormat, follows the twigs of its lines with no jump, and only
+- The scenic journey starts at Doormat, follows the twigs of its lines with no jump, and only
   changes lines at an interchange between them. It's proved that a journey that passes the check
   does all that.
+- A planned journey can be traced in the same way from its start to its end, and rides no avoided
+  line. No other such journey is better, by the rules above and all their tie-breaks, and the answer
+  is only "no journey" when there's none. It's proved that an answer that passes the check does all
+  that. Working out which stations and lines were asked for, and which interchanges have names, is
+  only tested.
 
 **Only tested**
 - A list of errands always gets a map. The program would stop if a weed found no resting place, or
   if the planner found no way to the sky. Nor is it proved that the loops that grow a weed, plan
   the journey and number a repeated name come to an end.
-- There are three changes, Open Air is open to the sky, and the directions match the journey.
+- The search for the best journey comes to an end, with an answer that passes its check. It's
+  compared with trying every journey, on small maps.
+- The scenic journey has three changes, and Open Air is open to the sky.
+- The directions match the journey, and the card has the same words.
+- Asking for a journey changes no weed, station or name. A refusal prints nothing on standard
+  output, and saves nothing.
+- The highlight, the footprints, the numbered rings and the discs show that journey alone, and cover
+  no name. The highlight stands out from every line's color.
 - Every line has its three stops, on its own twigs and with its own name.
 - No name covers a twig, a ring, a stop's mark, another's thin line or the house. None is as near
   to another station as to its own, and no thin line runs through another station. NOTES.md has the
@@ -88,7 +136,8 @@ layout is written out as SVG.
   own station, and a stop's mark, a bar in the key and a bar on the card have their line's color.
   Nothing in the key or on the card is hidden, or off the sheet.
 
-test/picture.py checks the resting, the interchanges, the journey, the names and the colors from
-the SVG alone, on up to 300 errands. test/house.py checks that the walls, the roof, the door and
-the ground are drawn on the outline that the weeds rest on. A twig on that outline has to touch
-them, and sink in by no more than a pixel and a half.
+test/picture.py checks the resting, the interchanges, the journey, the names and the colors from the
+SVG alone, on up to 300 errands. test/journeys.py checks the pictures of planned journeys against
+the map with none asked for. test/house.py checks that the walls, the roof, the door and the ground
+are drawn on the outline that the weeds rest on. A twig on that outline has to touch them, and sink
+in by no more than a pixel and a half.
