@@ -116,7 +116,7 @@ layout is written out as SVG.
   if the planner found no way to the sky. Nor is it proved that the loops that grow a weed, plan
   the journey and number a repeated name come to an end.
 - The search for the best journey comes to an end, with an answer that passes its check. It's
-  compared with trying every journey, on small maps.
+  compared with a slow, plain search on small maps.
 - The scenic journey has three changes, and Open Air is open to the sky.
 - The directions match the journey, and the card has the same words.
 - Asking for a journey changes no weed, station or name. A refusal prints nothing on standard

@@ -12,38 +12,34 @@ fn rank(legs: [Leg], request: Request) -> List<Int> {
   order + lengths
 }
 
-// Tries every way to go on from these legs that doesn't change twice at one point, and gives up on
-// one only when it's already worse than the best so far.
-fn try_all(
-  legs: [Leg],
-  request: Request,
-  weeds: [Weed],
-  places: [Interchange],
-  edit least: List<Int>?,
-) {
-  at = legs.last()?.end() else request.from
-  if not legs.is_empty() and least is some(known) and known < rank(legs, request) { return }
-  if at == request.to {
-    least = rank(legs, request)
-    return
-  }
-
-  for line, weed in weeds {
-    if request.avoided.has(line) or not weed.knots.has(at) or legs.last()?.line == line { continue }
-    for stop in [request.to] + places.map(place => place.at) {
-      if stop == at or not weed.knots.has(stop) or legs.any(leg => leg.start() == stop) { continue }
-      points = weed.route(weed.knot_at(at), weed.knot_at(stop)).map(knot => weed.knots[knot])
-      try_all(legs + [Leg { line, points }], request, weeds, places, edit least)
+// Tries every journey forward from the start, a whole leg at a time. It only drops one that an
+// earlier one to the same point was as good as, since a tangled heap has too many to finish them
+// all.
+fn least_rank(request: Request, weeds: [Weed], places: [Interchange]) -> List<Int>? {
+  var least = Map<Point, List<Int>>(), waiting = Deque<List<Leg>>()
+  waiting.push_back([])
+  while waiting.pop_front() is some(legs) {
+    at = legs.last()?.end() else request.from
+    for line, weed in weeds {
+      if request.avoided.has(line) or not weed.knots.has(at) { continue }
+      for stop in [request.to] + places.map(place => place.at) {
+        if stop == at or not weed.knots.has(stop) { continue }
+        points = weed.route(weed.knot_at(at), weed.knot_at(stop)).map(knot => weed.knots[knot])
+        longer = legs + [Leg { line, points }]
+        if least.get(stop) is some(known) and known <= rank(longer, request) { continue }
+        least[stop] = rank(longer, request)
+        waiting.push_back(longer)
+      }
     }
   }
+
+  least.get(request.to)
 }
 
 fn expect_best(request: Request, weeds: [Weed]) {
   places = interchanges.find(weeds)
-  var least: List<Int>? = none
-  try_all([], request, weeds, places, edit least)
   found = best(request, weeds, places)
-  expect found.map(way => rank(way.legs, request)) == least
+  expect found.map(way => rank(way.legs, request)) == least_rank(request, weeds, places)
   if found is some(way) {
     expect way.is_traceable(request.from, weeds, places) and way.end() == request.to
     expect not way.legs.any(leg => request.avoided.has(leg.line))
