@@ -4,7 +4,8 @@
 None.
 
 ## Rules that must always hold
-1. Every errand is one tumbleweed, and the same words and options always draw the same map.
+1. Every errand that isn't done is one tumbleweed, and the same words and options always draw the
+   same map.
 2. No weed floats. Each rests on the ground, the house or a weed that blew in before it, and the
    first leans on the door.
 3. There's an interchange wherever two weeds touch, and nowhere else.
@@ -15,7 +16,7 @@ None.
    a twig, a ring or the house.
 6. Twigs only run level, upright or at 45 degrees, and never go through the house or the ground.
 7. A stop's mark, a line's bar in the key and a leg's bar on the card have that line's color.
-8. A list of errands always gets a map, unless the journey that's asked for is refused.
+8. A list of errands always gets a map, unless `--done` or the journey that's asked for is refused.
 9. A list draws the same map, byte for byte, with or without its list marks, headings and ticked
    lines.
 10. No two stations, and no two lines, have names that differ only in case or invisible characters.
@@ -29,6 +30,12 @@ None.
     a name.
 15. The card has the same words as the printed directions.
 16. A refusal prints nothing on standard output, and leaves any `-o` file alone.
+17. A finished errand leaves nothing behind on the map, in the key or in the directions.
+18. Every other errand keeps its weed, its color, its line's name and its service notice.
+19. No weed moves without need. It only moves if the heap would otherwise break rule 2, have a weed
+    that can't be reached from Doormat, or have twigs that meet with no room for an interchange.
+20. Finishing only the last errands of a list draws the same map, byte for byte, as leaving them
+    off. The order of the `--done` options doesn't matter, and nor does naming a line twice.
 
 ## Other rules
 - A line is named after its errand, without openers such as "go to the" or articles, in at most 20
@@ -56,7 +63,16 @@ None.
   that has no such place left for one of its three stops gets it at its roomiest point.
 - The wind blows from the right. A weed settles on the ground or in a hollow, and only perches on
   one other weed when it has no such place. Every weed can be reached from Doormat.
-- With one to three errands, the scenic journey has one change fewer than there are lines.
+- When an errand is finished, a weed that still rests on one earlier weed stays there, and so does
+  one that can only be reached by way of later weeds. If the first errand is finished, the first
+  that's left goes to the door.
+- Weeds that have to move go in the list's order. Each takes the place where it saves the most
+  neighbors from moving. Among equals it would rather not perch, then not turn over, then not go
+  far. It only pushes out a weed that could have stayed if it has no other place at all.
+- With one to three errands, the scenic journey has one change fewer than there are lines. If
+  finished errands leave no chain of four lines from Doormat, it takes the longest that there is.
+- A finished line's name is free for what's left. With "Dither Cross" done, an interchange may be
+  called that, and with "Haircut" done, `--avoid haircut` means a line called Hair Cut.
 - The scenic journey never takes a line twice, but may take three changes where fewer would do. If a
   heap ever buried every line that's three changes away, it would take as many as get it to the top.
 - A station or a line may be asked for with spaces left out or put in, as "openair" is. If that fits
