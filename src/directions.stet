@@ -4,6 +4,7 @@ import markup
 import ./board { Board }
 import ./journey { Journey, Leg }
 import ./lettering { Block, Style }
+import ./lines { Line }
 import ./marks { End }
 import ./page { Pixel }
 import ./palette
@@ -22,12 +23,12 @@ data Step { action: Text, ride: Text? }
 // There's a step for each leg of the journey, and one for arriving.
 pub type Directions { summary: Text, steps: List<Step> }
 
-pub fn Directions.new(way: Journey, line_names: [Text], signs: Board) -> Directions {
+pub fn Directions.new(way: Journey, lines: [Line], signs: Board) -> Directions {
   from = signs.name_at(way.start()) else panic("a journey starts at a named station")
   to = signs.name_at(way.end()) else panic("a journey ends at a named station")
   var steps = List<Step>()
   for index, leg in way.legs {
-    line = line_names[leg.line]
+    line = lines[leg.line].name
     action = if index == 0 {
       "From {from}, take the {line} line."
     } else {
@@ -76,17 +77,17 @@ fn Entry.width(self) -> Int { max(@action.width, @ride?.width else 0) }
 
 fn Entry.height(self) -> Int { @action.height + (@ride?.height else 0) }
 
-pub type Card { summary: Block, steps: List<Entry>, lines: List<Size> }
+pub type Card { summary: Block, steps: List<Entry>, colors: List<Text> }
 
-pub fn Card.new(way: Journey, line_names: [Text], signs: Board) -> Card {
-  said = Directions(way, line_names, signs)
+pub fn Card.new(way: Journey, lines: [Line], signs: Board) -> Card {
+  said = Directions(way, lines, signs)
   Card {
     summary: step_style.wrapped(said.summary, text_width),
     steps: said.steps.map(step => Entry {
       action: step_style.wrapped(step.action, text_width),
       ride: step.ride.map(ride => ride_style.wrapped(ride, text_width)),
     }),
-    lines: way.legs.map(leg => leg.line),
+    colors: way.legs.map(leg => lines[leg.line].color()),
   }
 }
 
@@ -104,7 +105,7 @@ fn Card.step_top(self, index: Size) -> Int {
 pub fn Card.drawn_at(self, corner: Pixel) -> Html {
   stops = List.filled_by(@steps.size, index => Pixel { x: 38, y: @step_top(index) + 10 })
   var parts = List<Html>()
-  for index, line in @lines { parts.push(marks.bar(line, stops[index], stops[index + 1])) }
+  for index, color in @colors { parts.push(marks.bar(color, stops[index], stops[index + 1])) }
   for index, step in @steps {
     parts.push(@mark(index, stops[index]))
     top = @step_top(index)
@@ -126,7 +127,7 @@ pub fn Card.drawn_at(self, corner: Pixel) -> Html {
 
 fn Card.mark(self, step: Size, at: Pixel) -> Html {
   if step == 0 { return End.start.drawn_at(at, marks.full_radius) }
-  if step == @lines.size { return End.finish.drawn_at(at, marks.full_radius) }
+  if step == @colors.size { return End.finish.drawn_at(at, marks.full_radius) }
   marks.badge(at, step, marks.full_radius)
 }
 

@@ -5,7 +5,7 @@ import ./stations
 test "each step names the station where its leg starts, and the line that it's on" (count: Count) {
   map = network_of(count, Rules {})
   signs = stations.sign(map)
-  said = Directions(map.scenic, map.line_names, signs).steps.map(step => step.action)
+  said = Directions(map.scenic, map.lines, signs).steps.map(step => step.action)
   expect said.size == map.scenic.legs.size + 1
   expect said[0] == "From Doormat, take the Shop 0 line."
   for index in 1..map.scenic.legs.size {
@@ -22,7 +22,7 @@ test "the card says how many changes there are" {
   (count, words) =
     each((1, "no changes"), (2, "one change"), (3, "two changes"), (6, "three changes"))
   map = network_of(count, Rules {})
-  expect Card(map.scenic, map.line_names, stations.sign(map)).summary.rows
+  expect Card(map.scenic, map.lines, stations.sign(map)).summary.rows
     == ["Doormat to Open Air, with {words}"]
 }
 

@@ -22,7 +22,7 @@ const highlight_width = 18
 
 pub fn poster(map: Network, signs: Board, plan: Plan) -> Text {
   content = extent(map, signs)
-  card = Card(plan.way, map.line_names, signs)
+  card = Card(plan.way, map.lines, signs)
 
   // The key fills the room beside the card, and widens the sheet if even one column won't fit.
   room = max(content.right - content.left - card.width() - panel_gap, narrowest_key)
@@ -53,7 +53,7 @@ pub fn poster(map: Network, signs: Board, plan: Plan) -> Text {
     {footprints(plan.way)}
     {leaders(signs)}
     {interchange_rings(map)}
-    {signs.stations.map(station => mark(station, plan.way))}
+    {signs.stations.map(station => mark(station, plan.way, map))}
     {journey_marks(plan.way, map, signs)}
     <g id="names">
     {signs.stations.map(named => named.block.drawn_in(named.box, named.align))}</g>
@@ -88,7 +88,7 @@ fn lines(map: Network) -> Html {
   var paths = List<Html>()
   for line, weed in map.heap.weeds {
     data = weed.strokes().map(stroke => page.rounded_path(stroke)).join("")
-    paths.push("<path class=\"line\" stroke=\"{palette.line_color(line)}\" d=\"{data}\"/>\n")
+    paths.push("<path class=\"line\" stroke=\"{map.lines[line].color()}\" d=\"{data}\"/>\n")
   }
 
   "<g fill=\"none\" stroke-width=\"{page.line_width}\" stroke-linecap=\"round\">\n{paths}</g>"
@@ -172,14 +172,14 @@ fn leaders(signs: Board) -> Html {
   "<path d='{data}' stroke='{palette.ink}' stroke-width='1.2'/>"
 }
 
-fn mark(station: Station, way: Journey) -> Html {
+fn mark(station: Station, way: Journey, map: Network) -> Html {
   at = page.pixel(station.at)
   match station.kind {
     // It has its ring already, whether or not there was room to name it.
     :interchange | :change => ""
     :stop(_, _) | :terminus(_, _) => {
       bar = station.kind.bar(station.at) else panic("a stop has a bar")
-      marks.bar(bar.line, bar.from, bar.to)
+      marks.bar(map.lines[bar.line].color(), bar.from, bar.to)
     }
     // At an end of the journey, the diamond is part of that end's mark.
     :doormat | :open_air if station.at == way.start() or station.at == way.end() => ""

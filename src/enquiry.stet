@@ -49,7 +49,7 @@ fn station_called(typed: Str, signs: Board) -> Point {
 }
 
 fn line_called(typed: Str, map: Network) -> Size {
-  meant(typed, map.line_names) else fail Refusal.unknown_line(typed)
+  meant(typed, map.line_names()) else fail Refusal.unknown_line(typed)
 }
 
 // Spaces only count where two names differ by nothing else, as "Hair Cut" and "Haircut" do.

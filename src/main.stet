@@ -74,7 +74,7 @@ fn main() -> u8 {
     }
 
     if options.directions {
-      io.write_stdout(Directions(plan.way, map.line_names, signs).printed())
+      io.write_stdout(Directions(plan.way, map.lines, signs).printed())
     }
   } catch e {
     return io.report(1, "doormat: {e}")

@@ -64,7 +64,6 @@ pub fn diamond(at: Pixel) -> Html {
 }
 
 // A short, straight piece of a line.
-pub fn bar(line: Size, from: Pixel, to: Pixel) -> Html {
-  color = palette.line_color(line)
+pub fn bar(color: Str, from: Pixel, to: Pixel) -> Html {
   "<path d='M{from.x} {from.y}L{to.x} {to.y}' stroke='{color}' stroke-width='{page.line_width}'/>\n"
 }

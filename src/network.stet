@@ -6,12 +6,13 @@ import ./growth { Rules }
 import ./heap { Heap }
 import ./interchanges { Interchange }
 import ./journey { Journey }
+import ./lines { Line }
 import ./names
 import ./planner
 import ./settling
 
 pub data Network {
-  line_names: List<Text>,
+  lines: List<Line>,
   rules: Rules,
   heap: Heap,
   interchanges: List<Interchange>,
@@ -21,6 +22,8 @@ pub data Network {
 }
 
 pub fn Network.open_air(self) -> Point { @scenic.end() }
+
+pub fn Network.line_names(self) -> List<Text> { @lines.map(line => line.name) }
 
 pub fn build(errands: [Errand], rules: Rules) -> Network {
   require not errands.is_empty()
@@ -32,10 +35,10 @@ pub fn build(errands: [Errand], rules: Rules) -> Network {
   }
 
   // Each line has a name, and no two read the same.
-  claim result.line_names.size == errands.size
+  claim result.lines.size == errands.size
   claim every later in 0..errands.size {
     every earlier in 0..later {
-      names.look(result.line_names[earlier]) != names.look(result.line_names[later])
+      names.look(result.lines[earlier].name) != names.look(result.lines[later].name)
     }
   }
 
@@ -52,7 +55,7 @@ pub fn build(errands: [Errand], rules: Rules) -> Network {
   places = interchanges.find(pile.weeds)
   (scenic, outlook) = planner.plan(pile.weeds, places, doormat)
   Network {
-    line_names: names.lines(errands.map(errand => errand.place)),
+    lines: lines.of(errands),
     rules,
     heap: pile,
     interchanges: places,

@@ -1,6 +1,5 @@
 // The key to the lines, with a service notice for each.
 
-import fnv
 import markup
 import ./growth { Dial }
 import ./lettering { Block, Style }
@@ -8,26 +7,6 @@ import ./marks
 import ./network { Network }
 import ./page { Pixel }
 import ./palette
-
-const notices: List<Text> = [
-  "A good service is being thought about.",
-  "Minor delays, while the kettle boils.",
-  "Running normally, but not today.",
-  "Part suspended. The other part is resting.",
-  "Held at a signal, and quite comfortable.",
-  "A replacement nap is in operation.",
-  "Delayed by an earlier intention.",
-  "Planned engineering works are being planned.",
-  "Services will resume after this chapter.",
-  "Waiting for a member of staff to find a sock.",
-  "Diverted via the biscuit tin.",
-  "Leaves on the line. Also, the line is leaves.",
-  "It will all still be here tomorrow.",
-  "Reduced service, owing to a patch of sun.",
-  "Please mind the gap between meaning and doing.",
-  "Nobody is cross about this line.",
-  "Your ticket remains valid indefinitely.",
-]
 
 table weather(wind: Dial) -> Str {
   0     => "The air is still."
@@ -46,17 +25,18 @@ const text_left = 50
 const entries_top = 84
 const gap = 14
 
-data Entry { name: Block, notice: Block }
+data Entry { color: Text, name: Block, notice: Block }
 
 // The entries are in the order that the weeds blew in, and fill one row after another.
 pub type Key { entries: List<Entry>, wind: Dial, columns: Int, column_width: Int, row_height: Int }
 
 pub fn Key.new(map: Network, avoided: Set<Size>, width: Int) -> Key {
   var entries = List<Entry>()
-  for line, usual in chosen_notices(map.line_names) {
-    notice = if avoided.has(line) { closed_notice } else { usual }
+  for index, line in map.lines {
+    notice = if avoided.has(index) { closed_notice } else { line.notice }
     entries.push(Entry {
-      name: name_style.wrapped("{map.line_names[line]} line", text_width),
+      color: line.color(),
+      name: name_style.wrapped("{line.name} line", text_width),
       notice: notice_style.wrapped(notice, text_width),
     })
   }
@@ -76,19 +56,6 @@ pub fn Key.new(map: Network, avoided: Set<Size>, width: Int) -> Key {
   }
 }
 
-// A line's name chooses its notice, but none is repeated until all have been used.
-fn chosen_notices(line_names: [Text]) -> List<Text> {
-  var unused = List<Text>(), chosen = List<Text>()
-  for name in line_names {
-    if unused.is_empty() { unused = notices }
-    chosen.push(unused.remove(Int(fnv.hash_32(name)) % unused.size))
-  }
-
-  chosen
-}
-
-expect Set.of(chosen_notices(List.filled(notices.size, "Bank"))).size == notices.size
-
 pub fn Key.width(self) -> Int { @columns * @column_width }
 
 pub fn Key.height(self) -> Int { entries_top + @entries.size.ceil_div(@columns) * @row_height }
@@ -98,7 +65,9 @@ pub fn Key.drawn_at(self, corner: Pixel) -> Html {
   for line, entry in @entries {
     x = line % @columns * @column_width
     y = entries_top + line / @columns * @row_height
-    parts.push(marks.bar(line, Pixel { x, y: y + 11 }, Pixel { x: x + text_left - gap, y: y + 11 }))
+    parts.push(
+      marks.bar(entry.color, Pixel { x, y: y + 11 }, Pixel { x: x + text_left - gap, y: y + 11 })
+    )
     parts.push(entry.name.drawn_at(Pixel { x: x + text_left, y }))
     notice = entry.notice.drawn_at(Pixel { x: x + text_left, y: y + entry.name.height })
     parts.push("<g fill='{palette.faint_ink}'>{notice}</g>")

@@ -86,7 +86,7 @@ fn Painter.sign_journey(edit self, map: Network) {
   for index, at in map.scenic.changes() {
     name = names.unused(
       names.interchange(index),
-      wanted => map.line_names.any(line => names.look(line) == names.look(wanted))
+      wanted => map.lines.any(line => names.look(line.name) == names.look(wanted))
         or @board.has_name(wanted),
     )
     @insist(name, change_style, all_around(at, :change))
@@ -113,7 +113,7 @@ fn Painter.sign_stops(
 ) {
   for number in first..end {
     for line, weed in map.heap.weeds {
-      name = @unused(names.stop(map.line_names[line], line, number))
+      name = @unused(names.stop(map.lines[line].name, map.lines[line].number, number))
       spots = @stop_spots(weed, line, free[line])
       if number < essential_stops {
         @insist(name, stop_style, if spots.is_empty() { [@last_resort(map, line)] } else { spots })

@@ -192,7 +192,7 @@ test "errands that are named after each other's stations still get their own" {
 
 test "names that only differ by what doesn't show are told apart" {
   map = network_for(["bank", "bank\u{200d}", "bank\u{fe0f} tomorrow"], Rules {})
-  expect map.line_names == ["Bank", "Bank\u{200d} Again", "Bank\u{fe0f} Tomorrow"]
+  expect map.line_names() == ["Bank", "Bank\u{200d} Again", "Bank\u{fe0f} Tomorrow"]
   expect sign(map).stations.any(station => station.name == "Bank Tomorrow Again")
 }
 
@@ -244,10 +244,10 @@ test "no two lines, and no two stations, are the same when read aloud" (spelling
   // Each errand is there in lower case too, so that there's always a clash.
   lines = spellings.flat_map(spelling => [spelling.typed(), clashing[spelling.errand]])
   map = network_for(lines.map(line => line[..]), Rules {})
-  expect repeated_aloud(map.line_names + ["Doormat", "Open Air"]) == []
+  expect repeated_aloud(map.line_names() + ["Doormat", "Open Air"]) == []
   expect repeated_aloud(sign(map).stations.map(station => station.name)) == []
   for line, typed in lines {
-    expect map.line_names[line].starts_with(errands.read(typed)?.place else panic("it has words"))
+    expect map.line_names()[line].starts_with(errands.read(typed)?.place else panic("it has words"))
   }
 }
 
