@@ -8,7 +8,7 @@ pub fn Interchange.joins(self, one: Size, other: Size) -> Bool {
   @lower == min(one, other) and @upper == max(one, other)
 }
 
-spec fn is_meeting(weeds: [Weed], place: Interchange) -> Bool {
+pub spec fn is_meeting(weeds: [Weed], place: Interchange) -> Bool {
   place.lower < place.upper < weeds.size
     and weeds[place.lower].knots.has(place.at)
     and weeds[place.upper].knots.has(place.at)
@@ -43,4 +43,25 @@ fn with_earlier(weeds: [Weed], upper: Size) -> List<Interchange> {
   }
 
   found
+}
+
+// Returns the lines that can be reached from line 0. The next is always the earliest that touches
+// one before it, so they're in their own order if each touches an earlier one.
+pub fn reachable(places: [Interchange]) -> List<Size> {
+  var touching = Map<Size, List<Size>>()
+  for place in places {
+    touching.get_or_insert(place.lower, []).push(place.upper)
+    touching.get_or_insert(place.upper, []).push(place.lower)
+  }
+
+  var found = Set<Size>(), queue = Heap<Size>()
+  queue.push(0, (one, other) => one < other)
+  while queue.pop((one, other) => one < other) is some(line) {
+    if found.has(line) { continue }
+    found.add(line)
+    neighbors = touching.get(line) else continue
+    for next in neighbors { queue.push(next, (one, other) => one < other) }
+  }
+
+  found.keys()
 }

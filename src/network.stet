@@ -53,7 +53,7 @@ pub fn build(errands: [Errand], rules: Rules) -> Network {
   doormat = pile.weeds[0].knots.filter(at => at.y == 0).min_by(at => at.x)
     else panic("the first weed is on the ground")
   places = interchanges.find(pile.weeds)
-  (scenic, outlook) = planner.plan(pile.weeds, places, doormat)
+  (scenic, outlook) = planner.plan(pile, places, doormat)
   Network {
     lines: lines.of(errands),
     rules,

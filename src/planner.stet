@@ -1,6 +1,7 @@
 // Plans the beetle's scenic journey from the doormat to a twig that's open to the sky.
 
 import ./grid { Heading, Point }
+import ./heap { Heap }
 import ./house
 import ./interchanges { Interchange }
 import ./journey { Journey, Leg }
@@ -12,31 +13,35 @@ const outlooks: List<Heading> = [:north, :north_east, :east, :north_west, :west]
 
 type Planner {
   weeds: [Weed],
+  ranks: [Size],
   places: [Interchange],
   doormat: Point,
   knots: Set<Point>,
   extent: Int,  // No knot is farther than this from the door, across or up.
 }
 
-// The weeds have to be a settled heap, and `places` their interchanges. Also returns the way that
-// the beetle looks, from the last stop, to see nothing but sky.
-pub fn plan(weeds: [Weed], places: [Interchange], doormat: Point) -> (Journey, Heading) {
-  claim journey.can_be_traced(result.0.legs, doormat, weeds, places)
+// `places` has to be the heap's interchanges. Also returns the way that the beetle looks,
+// from the last stop, to see nothing but sky.
+pub fn plan(pile: Heap, places: [Interchange], doormat: Point) -> (Journey, Heading) {
+  claim journey.can_be_traced(result.0.legs, doormat, pile.weeds, places)
 
+  weeds = pile.weeds
   knots = weeds.flat_map(weed => weed.knots)
   extent = knots.map(at => max(at.x.abs(), at.y)).max() else panic("a heap has knots")
-  planner = Planner { weeds, places, doormat, knots: Set.of(knots), extent }
-  found = planner.with_changes(min(changes_wanted, weeds.size - 1)) else planner.over_the_top()
+  planner = Planner { weeds, ranks: pile.ranks, places, doormat, knots: Set.of(knots), extent }
+  found = planner.with_changes(changes_wanted) else planner.over_the_top()
   if not found.is_traceable(doormat, weeds, places) { panic("the journey can't be traced") }
   (found, planner.outlook(found.end()) else panic("the journey ends in the open"))
 }
 
-// Tries every chain of different lines that has this many changes.
+// Tries every chain of different lines that has this many changes, or as many as any has.
 fn Planner.with_changes(self, changes: Int) -> Journey? {
   var chains: List<List<Size>> = [[0]], has_shortcut = Set<Size>()
   for _ in 0..changes {
+    longer = chains.flat_map(chain => @extensions(chain))
+    if longer.is_empty() { break }
     has_shortcut.extend(chains.map(chain => chain[chain.size - 1]))
-    chains = chains.flat_map(chain => @extensions(chain))
+    chains = longer
   }
 
   // Best of all is a last line that really takes every change to reach.
@@ -50,7 +55,8 @@ fn Planner.over_the_top(self) -> Journey {
   for last in reverse 0..@weeds.size {
     var chain: List<Size> = [last]
     while chain[0] != 0 {
-      chain.insert(0, @touching(chain[0]).min() else panic("each weed touches an earlier one"))
+      nearer = @touching(chain[0]).min_by(line => @ranks[line]) else panic("a heap is in one piece")
+      chain.insert(0, nearer)
     }
 
     if @journeys(chain).max_by(found => @appeal(found)) is some(found) { return found }

@@ -45,6 +45,7 @@ pub fn pile_up(weeds: [Weed], wind: Dial) -> Heap {
   // No weed is lost, pruned or swapped for another.
   claim result.weeds.size == weeds.size
   claim every index, weed in weeds { result.weeds[index].parents == weed.parents }
+  claim every index in 0..weeds.size { heap.joins(result.weeds[index], result.weeds[..index]) }
 
   var site = Site { heap: Heap(), wind }
   for weed in weeds { site.add(site.resting_place(weed)) }
@@ -213,7 +214,7 @@ fn Site.joins_heap(self, weed: Weed, touches: [Touch]) -> Bool {
 
   touched = touches.filter_map(touch => if touch.support is :weed(index) { index } else { none })
   match @heap.weeds.size {
-    0 => weed.knots.any(at => house.is_door(at)) and weed.knots.any(at => at.y == 0)
+    0 => heap.blocks_door(weed)
     2 => touched.has(1)
     3 => touched.has(2) or (touched.has(1) and @heap.weeds[2].knots.any(at => @owners[at] == 0))
     else => not touched.is_empty()
