@@ -17,28 +17,25 @@ const springiness = 10
 
 const deepest_tangle = 5  // How far one weed's rim may be pressed into another's.
 
-// A heap, with what's needed to look up its twigs by position.
-type Site {
-  heap: Heap,
-  wind: Dial,
+// Some weeds, with what's needed to look up their twigs by position.
+pub type Site {
+  weeds: List<Weed> = [],
   balls: List<Ball> = [],
   owners: Map<Point, Size> = Map(),
   middles: Set<Point> = Set(),
   meetings: Set<Point> = Set(),
 }
-  claim every at, owner in @owners {
-    owner < @heap.weeds.size and @heap.weeds[owner].knots.has(at)
-  }
-  claim every settled in @heap.weeds { weed.has_every_middle(settled, @middles) }
+  claim every at, owner in @owners { owner < @weeds.size and @weeds[owner].knots.has(at) }
+  claim every settled in @weeds { weed.has_every_middle(settled, @middles) }
 
 data Ball { center: Point, radius: Int }
 
-data Landing { tumble: Size, center: Point, cost: Int }
+pub data Landing { tumble: Size, center: Point, cost: Int }
 
 // What bears a weed's weight.
-type Support = ground | roof | weed(Size)
+pub type Support = ground | roof | weed(Size)
 
-data Touch { at: Point, support: Support }
+pub data Touch { at: Point, support: Support }
 
 // The weeds have to be centered on the origin.
 pub fn pile_up(weeds: [Weed], wind: Dial) -> Heap {
@@ -47,30 +44,41 @@ pub fn pile_up(weeds: [Weed], wind: Dial) -> Heap {
   claim every index, weed in weeds { result.weeds[index].parents == weed.parents }
   claim every index in 0..weeds.size { heap.joins(result.weeds[index], result.weeds[..index]) }
 
-  var site = Site { heap: Heap(), wind }
-  for weed in weeds { site.add(site.resting_place(weed)) }
+  var pile = Heap(), site = Site {}
+  for weed in weeds {
+    invariant site.weeds == pile.weeds
 
-  site.heap
+    settled = site.resting_place(weed, wind)
+    site.add(settled)
+    pile.add(settled)
+  }
+
+  pile
 }
 
-fn Site.add(edit self, take weed: Weed) {
-  proved require heap.fits(weed, @heap.weeds)
-  claim @heap.weeds == old @heap.weeds + [old weed]
+pub fn Site.new(weeds: [Weed]) -> Site {
+  var site = Site {}
+  for weed in weeds { site.add(weed) }
+  site
+}
+
+pub fn Site.add(edit self, take weed: Weed) {
+  claim @weeds == old @weeds + [old weed]
 
   for at in weed.knots {
-    if @owners.has(at) { @meetings.add(at) } else { @owners[at] = @heap.weeds.size }
+    if @owners.has(at) { @meetings.add(at) } else { @owners[at] = @weeds.size }
   }
 
   @balls.push(Ball { center: weed.center, radius: weed.radius })
   @middles.extend(weed.middles())
-  @heap.add(weed)
+  @weeds.push(weed)
 }
 
-fn Site.resting_place(self, weed: Weed) -> Weed {
-  claim heap.fits(result, @heap.weeds) and result.parents == weed.parents
+fn Site.resting_place(self, weed: Weed, wind: Dial) -> Weed {
+  claim heap.fits(result, @weeds) and result.parents == weed.parents
 
   tumbles = weed.tumbles()
-  landings = @landings(tumbles)
+  landings = @landings(tumbles, wind)
 
   // If no place props the weed on both sides, it hangs on by its thorns.
   for must_balance in [true, false] {
@@ -87,7 +95,7 @@ fn Site.resting_place(self, weed: Weed) -> Weed {
 }
 
 // Returns the places that a weed could drop to from above, or roll to along the ground, best first.
-fn Site.landings(self, tumbles: [Weed]) -> List<Landing> {
+pub fn Site.landings(self, tumbles: [Weed], wind: Dial) -> List<Landing> {
   claim every landing in result {
     landing.tumble < tumbles.size and clears_floor(tumbles[landing.tumble], landing.center)
   }
@@ -105,7 +113,7 @@ fn Site.landings(self, tumbles: [Weed]) -> List<Landing> {
         center = Point { x, y }
         depth = tangle_depth(nearby, Ball { center, radius })
         if depth <= deepest_tangle {
-          found.push(Landing { tumble, center, cost: cost(center, depth, @wind) })
+          found.push(Landing { tumble, center, cost: cost(center, depth, wind) })
         }
       }
     }
@@ -173,8 +181,8 @@ spec fn is_real(touch: Touch, weed: Weed, earlier: [Weed]) -> Bool {
   }
 }
 
-fn Site.touches(self, weed: Weed) -> List<Touch> {
-  claim every touch in result { is_real(touch, weed, @heap.weeds) }
+pub fn Site.touches(self, weed: Weed) -> List<Touch> {
+  claim every touch in result { is_real(touch, weed, @weeds) }
 
   var found = List<Touch>()
   for at in weed.knots {
@@ -189,40 +197,40 @@ fn Site.touches(self, weed: Weed) -> List<Touch> {
 // A weed is steady on the ground, or in the hollow between a weed on its right and either a weed or
 // the roof on its left. Anywhere else, it would roll off. A hollow won't do for the second weed,
 // since the heap needs a base.
-fn Site.is_balanced(self, weed: Weed, touches: [Touch]) -> Bool {
+pub fn Site.is_balanced(self, weed: Weed, touches: [Touch]) -> Bool {
   var is_blocked = false, is_propped = false
   for touch in touches {
     match touch.support {
       :ground => return true
       :roof => is_blocked = true
       :weed(index) => {
-        offset = @heap.weeds[index].center.minus(weed.center)
+        offset = @weeds[index].center.minus(weed.center)
         if offset.x < 0 { is_blocked = true }
         if offset.x > 0 and offset.y < 0 { is_propped = true }
       }
     }
   }
 
-  is_blocked and is_propped and @heap.weeds.size >= 2
+  is_blocked and is_propped and @weeds.size >= 2
 }
 
 // The first weed sits on the doormat and leans on the door, and each other touches an earlier one.
 // The first four have to form a chain from the door, so that the beetle can make three changes.
 fn Site.joins_heap(self, weed: Weed, touches: [Touch]) -> Bool {
-  proved require every touch in touches { is_real(touch, weed, @heap.weeds) }
-  claim if result { heap.joins(weed, @heap.weeds) }
+  proved require every touch in touches { is_real(touch, weed, @weeds) }
+  claim if result { heap.joins(weed, @weeds) }
 
   touched = touches.filter_map(touch => if touch.support is :weed(index) { index } else { none })
-  match @heap.weeds.size {
+  match @weeds.size {
     0 => heap.blocks_door(weed)
     2 => touched.has(1)
-    3 => touched.has(2) or (touched.has(1) and @heap.weeds[2].knots.any(at => @owners[at] == 0))
+    3 => touched.has(2) or (touched.has(1) and @weeds[2].knots.any(at => @owners[at] == 0))
     else => not touched.is_empty()
   }
 }
 
 // Twigs may only meet at lattice points, two weeds at a time, with room to draw each interchange.
-fn Site.meets_cleanly(self, weed: Weed) -> Bool {
+pub fn Site.meets_cleanly(self, weed: Weed) -> Bool {
   if @crosses_a_twig(weed) { return false }
   meetings = weed.knots.filter(at => @owners.has(at))
   meetings.all(at => {
@@ -234,11 +242,17 @@ fn Site.meets_cleanly(self, weed: Weed) -> Bool {
   })
 }
 
+// Whether a weed could be put among these, without pressing too far into any.
+pub fn Site.has_room_for(self, weed: Weed) -> Bool {
+  tangle_depth(@balls, Ball { center: weed.center, radius: weed.radius }) <= deepest_tangle
+    and @meets_cleanly(weed)
+}
+
 fn Site.crosses_a_twig(self, moved: Weed) -> Bool {
-  claim result or every other in @heap.weeds { weed.only_meet_at_knots(moved, other) }
+  claim result or every other in @weeds { weed.only_meet_at_knots(moved, other) }
 
   if moved.middles().any(middle => @middles.has(middle)) { return true }
-  prove every other in @heap.weeds { weed.only_meet_at_knots(moved, other) } by {
+  prove every other in @weeds { weed.only_meet_at_knots(moved, other) } by {
     weed.middles_keep_apart(moved, other, @middles)
   }
 

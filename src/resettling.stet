@@ -1,0 +1,180 @@
+// Makes a heap again from the weeds that are left when some have blown away.
+//
+// A weed is firm if it rests where it is, and can be reached from the door. The others are loose.
+// The earliest loose weed lands again, where it makes the most of the others firm, and so on.
+
+import ./grid { Point }
+import ./growth { Dial }
+import ./heap { Heap }
+import ./interchanges { Interchange }
+import ./settling { Site, Touch }
+import ./weed { Weed }
+
+// `left` has the weeds where they lay in the whole heap, in the order that they blew in.
+pub fn resettle(left: [Weed], wind: Dial) -> Heap {
+  require not left.is_empty()
+
+  // No weed is lost, pruned or swapped for another.
+  claim result.weeds.size == left.size
+  claim every index, weed in left { result.weeds[index].parents == weed.parents }
+
+  var weeds = copy left, has_moved = Set<Size>()
+  loop {
+    invariant weeds.size == left.size
+    invariant every index, weed in left { weeds[index].parents == weed.parents }
+
+    footings = survey(weeds)
+    loose = footings.find_where(footing => footing != :firm) else break
+    weeds[loose] = Move(weeds, footings, loose).best_place(weeds[loose], has_moved.has(loose), wind)
+    has_moved.add(loose)
+  }
+
+  put_back(edit weeds, left)
+  heap.checked(weeds) else panic("firm weeds make a heap")
+}
+
+// A weed that's adrift has nothing under it, or has had another land across its twigs.
+type Footing = firm | cut_off | adrift
+
+fn survey(weeds: [Weed]) -> List<Footing> {
+  var footings = List.filled(weeds.size, Footing.adrift)
+  var site = Site([]), resting = List<Size>(), places = List<Interchange>()
+  for upper, weed in weeds {
+    touches = site.touches(weed)
+    if not is_held_up(weed, touches) or not site.meets_cleanly(weed) { continue }
+    for touch in touches {
+      :weed(other) = touch.support else continue
+      places.push(Interchange { at: touch.at, lower: resting[other], upper })
+    }
+
+    footings[upper] = :cut_off
+    resting.push(upper)
+    site.add(weed)
+  }
+
+  if heap.blocks_door(weeds[0]) {
+    for index in interchanges.reachable(places) { footings[index] = :firm }
+  }
+
+  footings
+}
+
+fn is_held_up(weed: Weed, touches: [Touch]) -> Bool {
+  touches.any(touch => touch.at.y < weed.center.y)
+}
+
+fn meets_a_weed(touches: [Touch]) -> Bool { touches.any(touch => touch.support is :weed(_)) }
+
+// What a loose weed lands among. The weeds before it are all firm.
+type Move { is_first: Bool, earlier: Site, firm: Site, loose: List<Loose> }
+
+data Loose { site: Site, center: Point, is_resting: Bool }
+
+fn Move.new(weeds: [Weed], footings: [Footing], index: Size) -> Move {
+  earlier = Site(weeds[..index])
+  var firm = copy earlier, loose = List<Loose>()
+  for later in index + 1..weeds.size {
+    if footings[later] == :firm {
+      firm.add(weeds[later])
+    } else {
+      site = Site(weeds[later..later + 1])
+      loose.push(Loose {
+        site,
+        center: weeds[later].center,
+        is_resting: footings[later] == :cut_off,
+      })
+    }
+  }
+
+  Move { is_first: index == 0, earlier, firm, loose }
+}
+
+// How good a place is, with what matters most first.
+data Merit {
+  spares_firm_weeds: Bool,
+  weeds_saved: Int,
+  is_balanced: Bool,
+  is_same_way_up: Bool,
+  nearness: Int,
+}
+
+Merit is Ordered
+
+fn Move.best_place(self, weed: Weed, has_moved: Bool, wind: Dial) -> Weed {
+  claim result.parents == weed.parents
+
+  tumbles = weed.moved(grid.origin.minus(weed.center)).tumbles()
+  var best: (Merit, Weed)? = none
+  for landing in @earlier.landings(tumbles, wind) {
+    invariant if best is some(found) { found.1.parents == weed.parents }
+
+    moved = tumbles[landing.tumble].moved(landing.center)
+    spares_firm_weeds = @firm.has_room_for(moved)
+    if not spares_firm_weeds and best is some(found) and found.0.spares_firm_weeds { continue }
+    if not @can_land(moved, spares_firm_weeds and not has_moved) { continue }
+    merit = Merit {
+      spares_firm_weeds,
+      weeds_saved: @loose.sum(other => other.help_from(moved)),
+      is_balanced: @firm.is_balanced(moved, @firm.touches(moved)),
+      is_same_way_up: landing.tumble == 0,
+      nearness: -moved.center.squared_distance(weed.center),
+    }
+
+    if best is some(found) and merit <= found.0 { continue }
+    best = (merit, moved)
+  }
+
+  (best else panic("every landing of this weed lays one twig along another")).1
+}
+
+// A weed that touches an earlier one stays firm until an earlier one moves. So the moves come to an
+// end, since a weed may only rely on a later one for its way to the door the first time it moves.
+fn Move.can_land(self, moved: Weed, may_rely_on_later: Bool) -> Bool {
+  touches = @earlier.touches(moved)
+  if not is_held_up(moved, touches) or not @earlier.meets_cleanly(moved) { return false }
+  if @is_first { return heap.blocks_door(moved) }
+  meets_a_weed(touches) or (may_rely_on_later and meets_a_weed(@firm.touches(moved)))
+}
+
+// Returns 1 if the moved weed would make this one firm, and -1 if it would knock it off its rest.
+fn Loose.help_from(self, moved: Weed) -> Int {
+  gap = @center.minus(moved.center)
+  if max(gap.x.abs(), gap.y.abs()) > 2 * growth.max_reach { return 0 }
+  if not @site.has_room_for(moved) {
+    return if @is_resting { -1 } else { 0 }
+  }
+
+  is_saved = @site.touches(moved).any(touch => {
+    touch.support is :weed(_) and (@is_resting or touch.at.y < @center.y)
+  })
+
+  if is_saved { 1 } else { 0 }
+}
+
+// A later move can take away the need for an earlier one.
+fn put_back(edit weeds: List<Weed>, left: [Weed]) {
+  proved require weeds.size == left.size
+  proved require every index, weed in left { weeds[index].parents == weed.parents }
+  claim weeds.size == left.size
+  claim every index, weed in left { weeds[index].parents == weed.parents }
+
+  while needless_move(weeds, left) is some(index) { weeds[index] = left[index] }
+}
+
+fn needless_move(weeds: [Weed], left: [Weed]) -> Size? {
+  var earlier = Site([])
+  for index, home in left {
+    // A survey is slow, and most weeds that moved have nothing under their old place.
+    if weeds[index] != home
+        and is_held_up(home, earlier.touches(home))
+        and earlier.meets_cleanly(home) {
+      var trial = copy weeds
+      trial[index] = home
+      if survey(trial).all(footing => footing == :firm) { return index }
+    }
+
+    earlier.add(weeds[index])
+  }
+
+  none
+}

@@ -1,0 +1,73 @@
+import ./growth { Rules }
+import ./house
+import ./samples { Count, heap_of }
+
+// The rules of a heap, from NOTES.md. It owes nothing to `survey` or to `heap.checked`.
+fn is_sound(weeds: [Weed]) -> Bool {
+  var seen = Set<Point>(), rings = List<Point>()
+  for weed in weeds {
+    low = weed.knots.filter(at => at.y < weed.center.y)
+    if not low.any(at => at.y == 0 or house.is_roof(at) or seen.has(at)) { return false }
+    rings.append(weed.knots.filter(at => seen.has(at)))
+    seen.extend(weed.knots)
+  }
+
+  var reached = Set.of(weeds[0].knots)
+  for _ in weeds {
+    for weed in weeds {
+      if weed.knots.any(at => reached.has(at)) { reached.extend(weed.knots) }
+    }
+  }
+
+  middles = weeds.flat_map(weed => weed.middles())
+  weeds[0].knots.any(at => house.is_door(at))
+    and weeds[0].knots.any(at => at.y == 0)
+    and reached.size == seen.size
+    and Set.of(middles).size == middles.size
+    and rings.all(at => at.y > 0 and rings.count(other => other.squared_distance(at) <= 2) == 1)
+}
+
+fn centered(weed: Weed) -> Weed { weed.moved(grid.origin.minus(weed.center)) }
+
+// Returns the weeds that moved.
+fn check_moves(left: [Weed], wind: Dial) -> List<Size> {
+  weeds = resettle(left, wind).weeds
+  expect weeds.size == left.size and is_sound(weeds)
+  var moved = List<Size>()
+  for index, home in left {
+    if weeds[index] == home { continue }
+    expect centered(home).tumbles().has(centered(weeds[index]))
+    expect not is_sound(weeds[..index] + [home] + weeds[index + 1..])
+    moved.push(index)
+  }
+
+  expect moved.is_empty() == is_sound(left)
+  moved
+}
+
+test "what's left is a heap, and no weed that moved could be put back" (
+  count: Count,
+  rules: Rules,
+  gone: u16,
+) {
+  var left = List<Weed>()
+  for index, weed in heap_of(count, rules).weeds {
+    if (gone >> index) & 1 == 0 { left.push(weed) }
+  }
+
+  if not left.is_empty() { _ = check_moves(left, rules.wind) }
+}
+
+test "whichever weed of twenty goes, most of the others stay" {
+  set_time_limit(120s)
+  rules = Rules { wind: each(0, 4, 10) }
+  weeds = heap_of(20, rules).weeds
+  for gone in 0..weeds.size {
+    expect check_moves(weeds[..gone] + weeds[gone + 1..], rules.wind).size < 10
+  }
+}
+
+test "the top of a heap comes down when all that's under it goes" {
+  rules = Rules { wind: each(0, 10), forking: each(0, 10) }
+  expect check_moves(heap_of(20, rules).weeds[12..], rules.wind).has(0)
+}
