@@ -1,10 +1,11 @@
-// The journey that someone asks for, by the names that they typed.
+// The errands that someone has finished and the journey that they ask for, by the names they typed.
 
 import ./board { Board }
 import ./costs { Request }
-import ./errands
+import ./errands { Errand }
 import ./grid { Point }
 import ./journey { Journey }
+import ./lines
 import ./names
 import ./network { Network }
 import ./search
@@ -13,15 +14,24 @@ pub data Enquiry { from: Text?, to: Text?, avoid: List<Text>, hurry: Bool }
 
 pub data Plan { way: Journey, avoided: Set<Size> }
 
-pub type Refusal = unknown_station(Text) | unknown_line(Text) | same_place | no_journey
+pub type Refusal = unknown_station(Text) | unknown_line(Text) | all_done | same_place | no_journey
 
 pub fn Refusal.message(self) -> Text {
   match self {
     :unknown_station(typed) => "there's no station called \"{typed}\" on this map"
     :unknown_line(typed) => "there's no line called \"{typed}\" on this map"
+    :all_done => "every errand is done, so the door is clear"
     :same_place => "the journey starts and ends at the same place"
     :no_journey => "there's no journey that keeps off the avoided lines"
   }
+}
+
+// Returns the positions in the whole list of the errands whose lines have these names.
+pub fn finished(typed_names: [Text], list: [Errand]) -> Set<Size> {
+  known = lines.of(list).map(line => line.name)
+  done = Set.of(typed_names.map(typed => line_called(typed, known)))
+  if done.size == list.size { fail Refusal.all_done }
+  done
 }
 
 pub fn Enquiry.answer(self, map: Network, signs: Board) -> Plan {
@@ -32,7 +42,7 @@ pub fn Enquiry.answer(self, map: Network, signs: Board) -> Plan {
   request = Request {
     from: station_called(@from else names.doormat, signs),
     to: station_called(@to else names.open_air, signs),
-    avoided: Set.of(@avoid.map(typed => line_called(typed, map))),
+    avoided: Set.of(@avoid.map(typed => line_called(typed, map.line_names()))),
     in_hurry: @hurry,
     named: Set.of(signs.stations.map(station => station.at)),
   }
@@ -48,8 +58,8 @@ fn station_called(typed: Str, signs: Board) -> Point {
   signs.stations[index].at
 }
 
-fn line_called(typed: Str, map: Network) -> Size {
-  meant(typed, map.line_names()) else fail Refusal.unknown_line(typed)
+fn line_called(typed: Str, known: [Text]) -> Size {
+  meant(typed, known) else fail Refusal.unknown_line(typed)
 }
 
 // Spaces only count where two names differ by nothing else, as "Hair Cut" and "Haircut" do.

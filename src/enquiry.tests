@@ -30,5 +30,5 @@ test "every station and every line answers to its own name" (line: Text) {
   map = network.build(list, Rules {})
   signs = stations.sign(map)
   for station in signs.stations { expect station_called(station.name, signs) == station.at }
-  for index, name in map.line_names() { expect line_called(name, map) == index }
+  for index, name in map.line_names() { expect line_called(name, map.line_names()) == index }
 }

@@ -3,7 +3,7 @@ import io
 import system
 import ./directions { Directions }
 import ./drawing
-import ./enquiry { Enquiry }
+import ./enquiry { Enquiry, Refusal }
 import ./errands
 import ./growth { Dial, Rules }
 import ./network
@@ -20,6 +20,7 @@ data Options {
   forking: Dial = usual.forking,  // 0 to 10: more twigs on each weed
   curl: Dial = usual.curl,        // 0 to 10: how far each twig curls inward
   seed: Int = usual.seed,         // grow different weeds from the same words
+  done: List<Text>,               // let this line's weed blow away, and keep the rest
   from: Text?,                    // plan the best journey from here (default: Doormat)
   to: Text?,                      // plan the best journey to here (default: Open Air)
   avoid: List<Text>,              // plan the best journey that doesn't ride this line
@@ -30,6 +31,7 @@ data Options {
 Options is cli.Cli {
   errands as "ERRAND",
   out as "-o --out",
+  done as "--done LINE",
   from as "--from STATION",
   to as "--to STATION",
   avoid as "--avoid LINE"
@@ -39,6 +41,11 @@ fn read_lines() -> List<Text> {
   var lines = List<Text>()
   io.each_stdin_line(line => lines.push(line.utf8() else fail io.error("-", :not_utf8)))
   lines
+}
+
+fn refuse(refusal: Refusal) -> u8 {
+  io.print_error("doormat: {refusal.message()}")  // `io.report` would escape what was typed.
+  if refusal is :no_journey { 1 } else { 2 }
 }
 
 fn main() -> u8 {
@@ -59,11 +66,11 @@ fn main() -> u8 {
   }
 
   Options { wind, forking, curl, seed, from, to, avoid, hurry, .. } = options
-  map = network.build(list, Rules { wind, forking, curl, seed })
+  done = enquiry.finished(options.done, list) catch refusal { return refuse(refusal) }
+  map = network.build(list, Rules { wind, forking, curl, seed }, done)
   signs = stations.sign(map)
   plan = Enquiry { from, to, avoid, hurry }.answer(map, signs) catch refusal {
-    io.print_error("doormat: {refusal.message()}")  // `io.report` would escape what was typed.
-    return if refusal is :no_journey { 1 } else { 2 }
+    return refuse(refusal)
   }
 
   // The map goes first, so that no directions are printed if it can't be saved.

@@ -1,5 +1,6 @@
 import shlex
 import server/scenarios { CommandResult, run_command }
+import ./palette
 
 fn with_tool(scene: fn()) { scenarios.run(main, autostart: false, scene) }
 
@@ -257,6 +258,11 @@ test "a refusal says why, prints nothing and leaves the -o file alone" with scen
     ("--from ' nar\"ni\u{200d}a  \\'", 2, " nar\"ni\u{200d}a  \\"),
     ("--avoid 'Call Dentist' --avoid 'Bank line'", 2, "Bank line"),
     ("--from 'open air' --avoid 'Buy Milk'", 2, "same place"),
+    ("--done Narnia", 2, "Narnia"),
+    ("--done Bank --done ' bank  TOMORROW'", 2, " bank  TOMORROW"),
+    ("--done 'Dry Cleaning' --to 'Dry Cleaning Tomorrow' --directions", 2, "Dry Cleaning Tomorrow"),
+    ("--done 'Dry Cleaning' --avoid 'dry cleaning'", 2, "dry cleaning"),
+    ("--done 'Post Office' --avoid 'Call Dentist'", 1, "no journey"),
   )
   with_tool(() => {
     refusal = run_command(asked, input: five)
@@ -265,6 +271,116 @@ test "a refusal says why, prints nothing and leaves the -o file alone" with scen
       and refusal.stderr.contains(reason)
     scenarios.write_file("map.svg", "yesterday")
     expect run_command("{asked} -o map.svg", input: five) == refusal
+    expect scenarios.read_file("map.svg") == "yesterday"
+  })
+}
+
+test "the scenic journey is planned on the heap that's left" with scenarios {
+  stdout = """
+    Doormat to Open Air, with one change
+    From Doormat, take the Bank line.
+      15 minutes, through Bank After Lunch.
+    At Dither Cross, change to the Vet line.
+      20 minutes, non-stop.
+    Alight at Open Air. Allow 35 minutes, on six legs.
+
+    """
+  with_tool(() => {
+    expect run_command("--done 'Bank Again' --directions", input: "bank\nvet\nbank\n")
+      == CommandResult { stdout }
+    expect run_command("--done 'Dry Cleaning' --directions", input: five)
+      == run_command("--directions", input: five)
+  })
+}
+
+test "the planner's options apply to the map that's left" with scenarios {
+  done = "--done 'dry cleaning' --done 'buy milk' --done 'Dry Cleaning'"
+  stdout = """
+    Doormat to Bank, with two changes
+    From Doormat, take the Post Office line.
+      23 minutes, non-stop.
+    At ring 1, change to the Call Dentist line.
+      19 minutes, non-stop.
+    At Kettle Circus, change to the Bank line.
+      18 minutes, non-stop.
+    Alight at Bank. Allow 60 minutes, on six legs.
+
+    """
+  with_tool(() => {
+    expect run_command("{done} --to Bank --hurry --directions", input: five)
+      == CommandResult { stdout }
+  })
+}
+
+// Each line's color and twigs, as they're drawn.
+fn drawn_lines(svg: Str) -> List<Text> {
+  svg.lines().filter(row => row.contains("class=\"line\"")).map(row => "{row}")
+}
+
+test "a finished errand leaves nothing behind, and the others stay as they were" with scenarios {
+  with_tool(() => {
+    expect run_command("--done ' BUY  milk' -o milk.svg", input: five) == CommandResult {}
+    svg = scenarios.read_file("milk.svg") else panic("it was saved")
+    before = drawn_lines(run_command("", input: five).stdout)
+    expect drawn_lines(svg) == before[..3] + before[4..]
+    expect svg.count("class='interchange'") == 9
+    expect not svg.contains("Milk") and not svg.contains(palette.line_color(3))
+    expect line_names(svg) == ["Post Office", "Call Dentist", "Bank", "Dry Cleaning"]
+
+    key = svg.cut_text("id=\"notices\"").1?.cut_text("id=\"directions\"").0 else ""
+    expect before[4].contains("#9063ad") and key.contains("#9063ad")
+  })
+}
+
+test "finishing the last errands is the same as leaving them off" with scenarios {
+  kept = each(1..5)
+  options = each("", "--wind 10 --seed 3", "--hurry")
+  list = ["bank", "vet", "BANK", "gym", "bank"]
+  done = ["Bank", "Vet", "BANK Again", "Gym", "Bank 3"][kept..].map(name => "--done '{name}'")
+  with_tool(() => {
+    shorter = run_command(options, input: list[..kept].join("\n"))
+    expect shorter.exit_code == 0
+    expect run_command("{options} {done.join(" ")}", input: list.join("\n")) == shorter
+  })
+}
+
+test "the order of --done doesn't matter, and nor does naming a line twice" with scenarios {
+  with_tool(() => {
+    once = run_command("--done 'Post Office' --done Bank", input: five)
+    expect line_names(once.stdout) == ["Call Dentist", "Buy Milk", "Dry Cleaning"]
+    expect run_command("--done bank --done postoffice --done BANK", input: five) == once
+    expect line_names(run_command("bank vet --done bank --done bank").stdout) == ["Vet"]
+  })
+}
+
+test "a line keeps its name when the one that it's named after is done" with scenarios {
+  with_tool(() => {
+    expect line_names(run_command("bank bank bank --done bank").stdout) == ["Bank Again", "Bank 3"]
+    expect run_command("bank bank --done bank --to bank").exit_code == 2
+  })
+}
+
+test "a ticked line is still skipped, so it can't be named" with scenarios {
+  list = "[x] gym\nbank\nvet\n"
+  with_tool(() => {
+    expect run_command("--done bank", input: list) == run_command("bank vet --done bank")
+    expect run_command("--done gym", input: list) == CommandResult {
+      exit_code: 2,
+      stderr: "doormat: there's no line called \"gym\" on this map\n",
+    }
+  })
+}
+
+test "when every errand is done, the door is clear" with scenarios {
+  with_tool(() => {
+    scenarios.write_file("map.svg", "yesterday")
+    for out in ["", "-o map.svg"] {
+      expect run_command("--done Vet --done Bank {out}", input: "bank\nvet\n") == CommandResult {
+        exit_code: 2,
+        stderr: "doormat: every errand is done, so the door is clear\n",
+      }
+    }
+
     expect scenarios.read_file("map.svg") == "yesterday"
   })
 }

@@ -1,4 +1,4 @@
-// The heap, seen as a transit network. Line n is errand n, and runs along weed n.
+// The heap, seen as a transit network. Line n runs along weed n.
 
 import ./errands { Errand }
 import ./grid { Heading, Point }
@@ -9,6 +9,7 @@ import ./journey { Journey }
 import ./lines { Line }
 import ./names
 import ./planner
+import ./resettling
 import ./settling
 
 pub data Network {
@@ -25,18 +26,28 @@ pub fn Network.open_air(self) -> Point { @scenic.end() }
 
 pub fn Network.line_names(self) -> List<Text> { @lines.map(line => line.name) }
 
-pub fn build(errands: [Errand], rules: Rules) -> Network {
-  require not errands.is_empty()
-  claim result.heap.weeds.size == errands.size
+// `done` has the positions in the list of the errands that are finished.
+pub fn build(errands: [Errand], rules: Rules, done: Set<Size> = Set()) -> Network {
+  require done.all(number => number < errands.size) and done.size < errands.size
 
-  // Line n branches just as the weed that errand n grows.
-  claim every line, errand in errands {
-    result.heap.weeds[line].parents == growth.grow(errand.words, rules).parents
+  // The lines are the whole list's, with their names, colors and notices, but for the finished.
+  claim result.lines == lines.of(errands).filter(line => not done.has(line.number))
+
+  // Each has one weed, which branches just as the weed that its errand grows.
+  claim result.heap.weeds.size == result.lines.size
+  claim every index, line in result.lines {
+    result.heap.weeds[index].parents == growth.grow(errands[line.number].words, rules).parents
   }
 
-  // Each line has a name, and no two read the same.
-  claim result.lines.size == errands.size
-  claim every later in 0..errands.size {
+  // With none finished, line n is errand n, and each weed but the first touches an earlier one.
+  claim if done.is_empty() {
+    result.lines.size == errands.size and every index, line in result.lines {
+      line.number == index and heap.joins(result.heap.weeds[index], result.heap.weeds[..index])
+    }
+  }
+
+  // No two lines' names read the same.
+  claim every later in 0..result.lines.size {
     every earlier in 0..later {
       names.look(result.lines[earlier].name) != names.look(result.lines[later].name)
     }
@@ -49,18 +60,15 @@ pub fn build(errands: [Errand], rules: Rules) -> Network {
   )
 
   weeds = errands.map(errand => growth.grow(errand.words, rules))
-  pile = settling.pile_up(weeds, rules.wind)
+  left = lines.of(errands).filter(line => not done.has(line.number))
+  var pile = settling.pile_up(weeds, rules.wind)
+  if not done.is_empty() {
+    pile = resettling.resettle(left.map(line => pile.weeds[line.number]), rules.wind)
+  }
+
   doormat = pile.weeds[0].knots.filter(at => at.y == 0).min_by(at => at.x)
     else panic("the first weed is on the ground")
   places = interchanges.find(pile.weeds)
   (scenic, outlook) = planner.plan(pile, places, doormat)
-  Network {
-    lines: lines.of(errands),
-    rules,
-    heap: pile,
-    interchanges: places,
-    doormat,
-    scenic,
-    outlook,
-  }
+  Network { lines: left, rules, heap: pile, interchanges: places, doormat, scenic, outlook }
 }
