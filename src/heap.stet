@@ -18,11 +18,7 @@ pub type Heap { pub readonly weeds: List<Weed> = [], pub readonly ranks: List<Si
     every other in @weeds[..index] { weed.only_meet_at_knots(@weeds[index], other) }
   }
   // No twig goes into the ground or the house.
-  claim every settled in @weeds {
-    every at in settled.knots { not house.is_solid(at) } and every knot in 1..settled.knots.size {
-      house.stays_outside(weed.stem(settled, knot), settled.knots[knot])
-    }
-  }
+  claim every settled in @weeds { is_outside(settled) }
 
 // Somewhere below its center, the weed touches the ground, the roof or an earlier weed.
 spec fn rests(weed: Weed, earlier: [Weed]) -> Bool {
@@ -50,6 +46,23 @@ spec fn leads_to_door(weeds: [Weed], ranks: [Size], index: Size) -> Bool {
   }
 }
 
+spec fn is_outside(settled: Weed) -> Bool {
+  every at in settled.knots { not house.is_solid(at) } and every knot in 1..settled.knots.size {
+    house.stays_outside(weed.stem(settled, knot), settled.knots[knot])
+  }
+}
+
+proof fn knots_tell_all(settled: Weed) {
+  require every at in settled.knots { not house.is_solid(at) }
+  claim is_outside(settled)
+
+  prove every knot in 1..settled.knots.size {
+    house.stays_outside(weed.stem(settled, knot), settled.knots[knot])
+  } by {
+    house.ends_tell_all(weed.stem(settled, knot), settled.knots[knot])
+  }
+}
+
 // Whether a heap of the earlier weeds would keep its rules with this one added.
 pub spec fn fits(settled: Weed, earlier: [Weed]) -> Bool {
   rests(settled, earlier)
@@ -64,12 +77,7 @@ pub fn Heap.add(edit self, take settled: Weed) {
   proved require fits(settled, @weeds)
   claim @weeds == old @weeds + [old settled]
 
-  prove every knot in 1..settled.knots.size {
-    house.stays_outside(weed.stem(settled, knot), settled.knots[knot])
-  } by {
-    house.ends_tell_all(weed.stem(settled, knot), settled.knots[knot])
-  }
-
+  proof knots_tell_all(settled)
   @ranks.push(@weeds.size)
   @weeds.push(settled)
 }
@@ -99,8 +107,14 @@ fn are_apart(weeds: [Weed]) -> Bool {
   }
 
   var middles = Set<Point>()
-  for settled in weeds {
+  for index, settled in weeds {
+    invariant every other in weeds[..index] { weed.has_every_middle(other, middles) }
+
     if settled.middles().any(middle => middles.has(middle)) { return false }
+    prove every other in weeds[..index] { weed.only_meet_at_knots(settled, other) } by {
+      weed.middles_keep_apart(settled, other, middles)
+    }
+
     middles.extend(settled.middles())
   }
 
@@ -124,7 +138,16 @@ fn are_resting(weeds: [Weed], places: [Interchange]) -> Bool {
 }
 
 fn are_outside(weeds: [Weed]) -> Bool {
-  weeds.all(settled => not settled.knots.any(at => house.is_solid(at)))
+  claim if result {
+    every settled in weeds { is_outside(settled) }
+  }
+
+  for settled in weeds {
+    if settled.knots.any(at => house.is_solid(at)) { return false }
+    proof knots_tell_all(settled)
+  }
+
+  true
 }
 
 fn ranks_from_door(weeds: [Weed], places: [Interchange]) -> List<Size>? {

@@ -48,6 +48,22 @@ pub fn of(errands: [Errand]) -> List<Line> {
   })
 }
 
+// `done` has the positions in the list of the errands that are finished.
+pub fn unfinished(errands: [Errand], done: Set<Size>) -> List<Line> {
+  claim every line in result { line.number < errands.size }
+  claim if done.is_empty() {
+    result.size == errands.size and every index, line in result { line.number == index }
+  }
+
+  claim every later in 0..result.size {
+    every earlier in 0..later {
+      names.look(result[earlier].name) != names.look(result[later].name)
+    }
+  }
+
+  of(errands).filter(line => not done.has(line.number))
+}
+
 // A line's name chooses its notice, but none is repeated until all have been used.
 fn chosen_notices(line_names: [Text]) -> List<Text> {
   var unused = List<Text>(), chosen = List<Text>()

@@ -2,7 +2,7 @@
 
 import ./errands { Errand }
 import ./grid { Heading, Point }
-import ./growth { Rules }
+import ./growth { Dial, Rules }
 import ./heap { Heap }
 import ./interchanges { Interchange }
 import ./journey { Journey }
@@ -59,16 +59,33 @@ pub fn build(errands: [Errand], rules: Rules, done: Set<Size> = Set()) -> Networ
     result.scenic.legs, result.doormat, result.heap.weeds, result.interchanges,
   )
 
-  weeds = errands.map(errand => growth.grow(errand.words, rules))
-  left = lines.of(errands).filter(line => not done.has(line.number))
-  var pile = settling.pile_up(weeds, rules.wind)
-  if not done.is_empty() {
-    pile = resettling.resettle(left.map(line => pile.weeds[line.number]), rules.wind)
-  }
-
+  left = lines.unfinished(errands, done)
+  var pile = whole_heap(errands, rules)
+  if not done.is_empty() { pile = thinned(pile, left, rules.wind) }
   doormat = pile.weeds[0].knots.filter(at => at.y == 0).min_by(at => at.x)
     else panic("the first weed is on the ground")
   places = interchanges.find(pile.weeds)
   (scenic, outlook) = planner.plan(pile, places, doormat)
   Network { lines: left, rules, heap: pile, interchanges: places, doormat, scenic, outlook }
+}
+
+fn whole_heap(errands: [Errand], rules: Rules) -> Heap {
+  claim result.weeds.size == errands.size
+  claim every index, errand in errands {
+    result.weeds[index].parents == growth.grow(errand.words, rules).parents
+      and heap.joins(result.weeds[index], result.weeds[..index])
+  }
+
+  settling.pile_up(errands.map(errand => growth.grow(errand.words, rules)), rules.wind)
+}
+
+// Returns the heap with only these lines' weeds.
+fn thinned(whole: Heap, left: [Line], wind: Dial) -> Heap {
+  proved require every line in left { line.number < whole.weeds.size }
+  claim result.weeds.size == left.size
+  claim every index, line in left {
+    result.weeds[index].parents == whole.weeds[line.number].parents
+  }
+
+  resettling.resettle(left.map(line => whole.weeds[line.number]), wind)
 }
