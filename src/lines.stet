@@ -50,9 +50,11 @@ pub fn of(errands: [Errand]) -> List<Line> {
 
 // `done` has the positions in the list of the errands that are finished.
 pub fn unfinished(errands: [Errand], done: Set<Size>) -> List<Line> {
+  claim result == of(errands).filter(line => not done.has(line.number))
   claim every line in result { line.number < errands.size }
-  claim if done.is_empty() {
-    result.size == errands.size and every index, line in result { line.number == index }
+  claim if done.is_empty() { result.size == errands.size }
+  claim if result.size == errands.size {
+    every index, line in result { line.number == index }
   }
 
   claim every later in 0..result.size {

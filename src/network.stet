@@ -11,6 +11,7 @@ import ./names
 import ./planner
 import ./resettling
 import ./settling
+import ./weed { Weed, has_same_shape }
 
 pub data Network {
   lines: List<Line>,
@@ -33,10 +34,10 @@ pub fn build(errands: [Errand], rules: Rules, done: Set<Size> = Set()) -> Networ
   // The lines are the whole list's, with their names, colors and notices, but for the finished.
   claim result.lines == lines.of(errands).filter(line => not done.has(line.number))
 
-  // Each has one weed, which branches just as the weed that its errand grows.
+  // Each has one weed, in the shape of the weed that its errand grows.
   claim result.heap.weeds.size == result.lines.size
   claim every index, line in result.lines {
-    result.heap.weeds[index].parents == growth.grow(errands[line.number].words, rules).parents
+    has_same_shape(result.heap.weeds[index], growth.grow(errands[line.number].words, rules))
   }
 
   // With none finished, line n is errand n, and each weed but the first touches an earlier one.
@@ -60,8 +61,8 @@ pub fn build(errands: [Errand], rules: Rules, done: Set<Size> = Set()) -> Networ
   )
 
   left = lines.unfinished(errands, done)
-  var pile = whole_heap(errands, rules)
-  if not done.is_empty() { pile = thinned(pile, left, rules.wind) }
+  weeds = errands.map(errand => growth.grow(errand.words, rules))
+  pile = settled(weeds, left, rules.wind)
   doormat = pile.weeds[0].knots.filter(at => at.y == 0).min_by(at => at.x)
     else panic("the first weed is on the ground")
   places = interchanges.find(pile.weeds)
@@ -69,23 +70,25 @@ pub fn build(errands: [Errand], rules: Rules, done: Set<Size> = Set()) -> Networ
   Network { lines: left, rules, heap: pile, interchanges: places, doormat, scenic, outlook }
 }
 
-fn whole_heap(errands: [Errand], rules: Rules) -> Heap {
-  claim result.weeds.size == errands.size
-  claim every index, errand in errands {
-    result.weeds[index].parents == growth.grow(errand.words, rules).parents
-      and heap.joins(result.weeds[index], result.weeds[..index])
+// Piles up the whole list's weeds, and then keeps only those of the lines that are left.
+fn settled(weeds: [Weed], left: [Line], wind: Dial) -> Heap {
+  proved require every line in left { line.number < weeds.size }
+  proved require if left.size == weeds.size {
+    every index, line in left { line.number == index }
   }
 
-  settling.pile_up(errands.map(errand => growth.grow(errand.words, rules)), rules.wind)
-}
-
-// Returns the heap with only these lines' weeds.
-fn thinned(whole: Heap, left: [Line], wind: Dial) -> Heap {
-  proved require every line in left { line.number < whole.weeds.size }
   claim result.weeds.size == left.size
-  claim every index, line in left {
-    result.weeds[index].parents == whole.weeds[line.number].parents
+  claim every index, line in left { has_same_shape(result.weeds[index], weeds[line.number]) }
+  claim if left.size == weeds.size {
+    every index in 0..weeds.size { heap.joins(result.weeds[index], result.weeds[..index]) }
   }
 
-  resettling.resettle(left.map(line => whole.weeds[line.number]), wind)
+  whole = settling.pile_up(weeds, wind)
+  if left.size == weeds.size { return whole }
+  pile = resettling.resettle(left.map(line => whole.weeds[line.number]), wind)
+  prove every index, line in left { has_same_shape(pile.weeds[index], weeds[line.number]) } by {
+    weed.shape_carries_over(pile.weeds[index], whole.weeds[line.number], weeds[line.number])
+  }
+
+  pile
 }

@@ -8,20 +8,20 @@ import ./growth { Dial }
 import ./heap { Heap }
 import ./interchanges { Interchange }
 import ./settling { Site, Touch }
-import ./weed { Weed }
+import ./weed { Weed, has_same_shape }
 
 // `left` has the weeds where they lay in the whole heap, in the order that they blew in.
 pub fn resettle(left: [Weed], wind: Dial) -> Heap {
   require not left.is_empty()
 
-  // No weed is lost, pruned or swapped for another.
+  // No weed is lost, bent, pruned or swapped for another.
   claim result.weeds.size == left.size
-  claim every index, weed in left { result.weeds[index].parents == weed.parents }
+  claim every index, weed in left { has_same_shape(result.weeds[index], weed) }
 
   var weeds = copy left, has_moved = Set<Size>()
   loop {
     invariant weeds.size == left.size
-    invariant every index, weed in left { weeds[index].parents == weed.parents }
+    invariant every index, weed in left { has_same_shape(weeds[index], weed) }
 
     footings = survey(weeds)
     loose = footings.find_where(footing => footing != :firm) else break
@@ -101,12 +101,12 @@ data Merit {
 Merit is Ordered
 
 fn Move.best_place(self, weed: Weed, has_moved: Bool, wind: Dial) -> Weed {
-  claim result.parents == weed.parents
+  claim has_same_shape(result, weed)
 
   tumbles = weed.moved(grid.origin.minus(weed.center)).tumbles()
   var best: (Merit, Weed)? = none
   for landing in @earlier.landings(tumbles, wind) {
-    invariant if best is some(found) { found.1.parents == weed.parents }
+    invariant if best is some(found) { has_same_shape(found.1, weed) }
 
     moved = tumbles[landing.tumble].moved(landing.center)
     spares_firm_weeds = @firm.has_room_for(moved)
@@ -154,9 +154,9 @@ fn Loose.help_from(self, moved: Weed) -> Int {
 // A later move can take away the need for an earlier one.
 fn put_back(edit weeds: List<Weed>, left: [Weed]) {
   proved require weeds.size == left.size
-  proved require every index, weed in left { weeds[index].parents == weed.parents }
+  proved require every index, weed in left { has_same_shape(weeds[index], weed) }
   claim weeds.size == left.size
-  claim every index, weed in left { weeds[index].parents == weed.parents }
+  claim every index, weed in left { has_same_shape(weeds[index], weed) }
 
   while needless_move(weeds, left) is some(index) { weeds[index] = left[index] }
 }

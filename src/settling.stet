@@ -8,7 +8,7 @@ import ./grid { Point }
 import ./growth { Dial }
 import ./heap { Heap }
 import ./house
-import ./weed { Weed }
+import ./weed { Weed, has_same_shape }
 
 // How far above its lowest landing a weed's twigs may hold it. It's enough to take in the landings
 // where two weeds only touch at their outermost points, which even the densest weeds can do
@@ -39,9 +39,9 @@ pub data Touch { at: Point, support: Support }
 
 // The weeds have to be centered on the origin.
 pub fn pile_up(weeds: [Weed], wind: Dial) -> Heap {
-  // No weed is lost, pruned or swapped for another.
+  // No weed is lost, bent, pruned or swapped for another.
   claim result.weeds.size == weeds.size
-  claim every index, weed in weeds { result.weeds[index].parents == weed.parents }
+  claim every index, weed in weeds { has_same_shape(result.weeds[index], weed) }
   claim every index in 0..weeds.size { heap.joins(result.weeds[index], result.weeds[..index]) }
 
   var pile = Heap(), site = Site {}
@@ -75,7 +75,7 @@ pub fn Site.add(edit self, take weed: Weed) {
 }
 
 fn Site.resting_place(self, weed: Weed, wind: Dial) -> Weed {
-  claim heap.fits(result, @weeds) and result.parents == weed.parents
+  claim heap.fits(result, @weeds) and has_same_shape(result, weed)
 
   tumbles = weed.tumbles()
   landings = @landings(tumbles, wind)

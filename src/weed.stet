@@ -39,6 +39,25 @@ pub spec fn only_meet_at_knots(one: Weed, other: Weed) -> Bool {
   }
 }
 
+// They branch alike, and every two knots are as far apart in one as in the other.
+pub spec fn has_same_shape(one: Weed, other: Weed) -> Bool {
+  one.parents == other.parents and every from in 0..one.knots.size, to in 0..one.knots.size {
+    span(one, from, to) == span(other, from, to)
+  }
+}
+
+pub proof fn shape_carries_over(one: Weed, between: Weed, other: Weed) {
+  require has_same_shape(one, between), has_same_shape(between, other)
+  claim has_same_shape(one, other)
+}
+
+// The square of the distance between two knots.
+pub spec fn span(weed: Weed, from: Size, to: Size) -> Int {
+  across = weed.knots[to].x - weed.knots[from].x
+  up = weed.knots[to].y - weed.knots[from].y
+  across * across + up * up
+}
+
 // Returns a weed that's only a root, and whose center is the origin.
 pub fn Weed.new(root: Point, radius: Int) -> Weed {
   Weed { center: grid.origin, radius, knots: [root], parents: [0] }
@@ -108,7 +127,7 @@ pub fn Weed.strokes(self) -> List<List<Point>> {
 
 // Returns the eight ways up that a weed can land, turned and flipped about the origin.
 pub fn Weed.tumbles(self) -> List<Weed> {
-  claim every tumble in result { tumble.parents == @parents }
+  claim every tumble in result { has_same_shape(tumble, self) }
 
   var found = List<Weed>(), turned = copy self
   for _ in 0..4 {
@@ -120,7 +139,11 @@ pub fn Weed.tumbles(self) -> List<Weed> {
   found
 }
 
-pub fn Weed.moved(self, offset: Point) -> Weed { @mapped(at => at.plus(offset)) }
+pub fn Weed.moved(self, offset: Point) -> Weed {
+  claim has_same_shape(result, self)
+
+  @mapped(at => at.plus(offset))
+}
 
 // It's inline so that each caller proves that its own move keeps the steps.
 inline fn Weed.mapped(self, move: fn(Point) -> Point) -> Weed {
