@@ -147,9 +147,20 @@ def discs(group, name):
     return group.findall(SVG + f"circle[@class='{name}']")
 
 
-def check_scenic(root, line_count):
+def longest_chain(weeds, chain):
+    """Returns the most lines, up to four, in a chain that starts with these and has none twice."""
+    if len(chain) == 4:
+        return 4
+    return max((longest_chain(weeds, chain + [line]) for line, weed in enumerate(weeds)
+                if line not in chain and weed & weeds[chain[-1]]), default=len(chain))
+
+
+def check_scenic(root, weeds, is_whole):
     legs = [walk(leg.get("d")) for leg in of_class(root, "leg")]
-    assert len(legs) == min(line_count, 4)
+    if is_whole:
+        assert len(legs) == min(len(weeds), 4)
+    else:
+        assert len(legs) >= longest_chain(weeds, [0]), "the beetle could have made more changes"
     assert diamonds(root) == [legs[0][0], legs[-1][-1]] and legs[0][0][1] == 0
     said = with_id(root, "directions").findall(SVG + "svg")
     assert words(said[0]).startswith("From Doormat,") and words(said[-1]).startswith("Alight at Open Air.")
@@ -374,18 +385,19 @@ def check_card(root, printed):
     assert said == [row.removeprefix("  ") for row in printed.splitlines()], "the card has other words"
 
 
-def check(errands, *options):
+def check(errands, *options, done=()):
+    options = [*options, *(f"--done={name}" for name in done)]
     print(len(errands), "errands", *options, flush=True)
     root = ElementTree.fromstring(draw(errands, options))
     strokes = [strokes_of(line) for line in of_class(root, "line")]
-    assert len(strokes) == len(errands)
+    assert len(strokes) == len(errands) - len(done)
     weeds = [set().union(*line) for line in strokes]
     lines = [set().union(*map(steps, line)) for line in strokes]
     check_resting(weeds)
     check_interchanges(root, weeds, lines)
     colors = [line.get("stroke") for line in of_class(root, "line")]
     line_names = read_key(root, colors)
-    check_scenic(root, len(lines))
+    check_scenic(root, weeds, is_whole=not done)
     check_ties(root, check_journey(root, lines, colors, line_names)
                + check_stops(root, weeds, colors, line_names))
     check_names(root)
@@ -393,6 +405,7 @@ def check(errands, *options):
     check_highlight(root, colors)
     check_panels(root)
     check_card(root, draw(errands, [*options, "--directions"]).decode())
+    return root
 
 
 if __name__ == "__main__":
