@@ -68,7 +68,8 @@ None.
   that's left goes to the door.
 - Weeds that have to move go in the list's order. Each takes the place where it saves the most
   neighbors from moving. Among equals it would rather not perch, then not turn over, then not go
-  far. It only pushes out a weed that could have stayed if it has no other place at all.
+  far. It only climbs to a perch, or pushes out a weed that could have stayed, if it has no other
+  place.
 - With one to three errands, the scenic journey has one change fewer than there are lines. If
   finished errands leave no chain of four lines from Doormat, it takes the longest that there is.
 - A finished line's name is free for what's left. With "Dither Cross" done, an interchange may be

@@ -92,6 +92,7 @@ fn Move.new(weeds: [Weed], footings: [Footing], index: Size) -> Move {
 // How good a place is, with what matters most first.
 data Merit {
   spares_firm_weeds: Bool,
+  is_natural: Bool,  // It doesn't climb to a perch.
   weeds_saved: Int,
   is_balanced: Bool,
   is_same_way_up: Bool,
@@ -112,10 +113,12 @@ fn Move.best_place(self, weed: Weed, has_moved: Bool, wind: Dial) -> Weed {
     spares_firm_weeds = @firm.has_room_for(moved)
     if not spares_firm_weeds and best is some(found) and found.0.spares_firm_weeds { continue }
     if not @can_land(moved, spares_firm_weeds and not has_moved) { continue }
+    is_balanced = @firm.is_balanced(moved, @firm.touches(moved))
     merit = Merit {
       spares_firm_weeds,
+      is_natural: is_balanced or moved.center.y <= weed.center.y,
       weeds_saved: @loose.sum(other => other.help_from(moved)),
-      is_balanced: @firm.is_balanced(moved, @firm.touches(moved)),
+      is_balanced,
       is_same_way_up: landing.tumble == 0,
       nearness: -moved.center.squared_distance(weed.center),
     }

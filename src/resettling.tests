@@ -71,3 +71,11 @@ test "the top of a heap comes down when all that's under it goes" {
   rules = Rules { wind: each(0, 10), forking: each(0, 10) }
   expect check_moves(heap_of(20, rules).weeds[12..], rules.wind).has(0)
 }
+
+// Bank once leapt onto Call Dentist's shoulder, to hold Buy Milk out over nothing.
+test "a weed doesn't climb to a perch just to save another from moving" {
+  list = ["go to the post office", "call the dentist", "bank", "buy milk", "dry cleaning"]
+  rules = Rules {}
+  whole = settling.pile_up(list.map(words => growth.grow(words, rules)), rules.wind)
+  expect resettle(whole.weeds[1..], rules.wind).weeds[1].knots.any(at => at.y == 0)
+}
