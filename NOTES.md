@@ -1,7 +1,8 @@
 # Notes
 
 ## Open questions
-None.
+- Does a weed need to move if `--done` leaves it on the ground, but cut off from Doormat? It's taken
+  that it does, since the map has always been one network, whose first weed leans on the door.
 
 ## Rules that must always hold
 1. Every errand that isn't done is one tumbleweed, and the same words and options always draw the
@@ -75,7 +76,8 @@ None.
 - A finished line's name is free for what's left. With "Dither Cross" done, an interchange may be
   called that, and with "Haircut" done, `--avoid haircut` means a line called Hair Cut.
 - The scenic journey never takes a line twice, but may take three changes where fewer would do. If a
-  heap ever buried every line that's three changes away, it would take as many as get it to the top.
+  heap buries every line that's three changes away, as one with errands done now and then does, it
+  takes as many as get it to the top.
 - A station or a line may be asked for with spaces left out or put in, as "openair" is. If that fits
   several names, it means the one that's split into the same words, and is unknown if none is.
 - Closing a line doesn't change any other line's service notice.

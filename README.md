@@ -19,6 +19,7 @@ With no errands on the command line, it reads one from each line of standard inp
 | `--curl 0..10` | 5 | Curls the twigs further inward |
 | `--seed N` | 0 | Grows different weeds from the same words |
 | `-o FILE` | | Saves the map instead of printing it |
+| `--done LINE` | | Lets a finished errand's weed blow away, and may be repeated |
 | `--from STATION` | Doormat | Plans the best journey from this station |
 | `--to STATION` | Open Air | Plans the best journey to this station |
 | `--avoid LINE` | | Closes a line to beetles, and may be repeated |
@@ -27,6 +28,33 @@ With no errands on the command line, it reads one from each line of standard inp
 
 It exits with 2 for a bad option, an empty list or input that can't be read as UTF-8, and with 1 if
 it can't write the map. A hundred errands take half a second, and a thousand about 25 seconds.
+
+## Finishing an errand
+
+    $ out/doormat "go to the post office" "call the dentist" bank "buy milk" "dry cleaning" \
+        --done "buy milk" --directions -o afternoon.svg
+    Doormat to Open Air, with two changes
+    From Doormat, take the Post Office line.
+      16 minutes, non-stop.
+    At Dither Cross, change to the Call Dentist line.
+      28 minutes, through Biscuit Green.
+    At Kettle Circus, change to the Bank line.
+      46 minutes, through Bank Later On.
+    Alight at Open Air. Allow 90 minutes, on six legs.
+
+Keep the list as it was this morning, and name each finished line as you would for `--avoid`, in any
+order. Its weed is gone, with its stops, its interchanges and its entry in the key. The other weeds
+keep their shapes, colors, line names and service notices. One only moves if it has lost its rest or
+its way to Doormat, or is in the way of another that has to move. If the first errand is done, the
+next goes to the door. A weed that moves may turn over.
+
+The stations, Open Air and the journey are worked out afresh, so the scenic journey may have fewer
+changes, or now and then more. The planner's options apply to the new map, where a finished line and
+its stops are unknown. Finishing only the last errands draws the same map as leaving them off.
+
+It exits with 2 for an unknown line, or if every errand is done, when the door is clear. A ticked
+line isn't on the map at all, so ticking an errand off blows a different heap together. Finishing a
+few of a thousand errands adds a second or two, and finishing the first half adds about a minute.
 
 ## Planning a journey
 
@@ -85,14 +113,22 @@ The proofs are about the map's layout, and hold for every map that gets drawn. T
 layout is written out as SVG.
 
 **Proved**
-- There's one weed for each errand, in order, and settling doesn't change how it branches.
+- There's one weed for each errand that isn't done, in order, and none for one that is. However it
+  settles or moves, it keeps the shape that it grew in. Working out which errands `--done` names is
+  only tested.
+- The lines that are left have the names and notices that they have in the whole list, and the
+  numbers that choose their colors.
 - Each weed is in one piece, and made of single steps that are level, upright or at 45 degrees,
   however it's turned and moved.
-- Every weed touches the ground, the roof or an earlier weed somewhere below its center. The first
-  stands on the ground, passes through Doormat and leans on the door. Each other touches an earlier one.
-- No part of a twig is under the ground, or inside the house's walls and roof. The chimney isn't counted.
-- Two weeds have an interchange at a point of the map's grid exactly when both pass through it, and
-  their twigs never meet between those points. This takes a twig as a line with no width and sharp bends.
+- Two weeds have an interchange at a point of the map's grid exactly when both pass through it.
+- The first weed stands on the ground, and passes through Doormat.
+- Without `--done`, the heap keeps these rules:
+  - Every weed touches the ground, the roof or an earlier weed somewhere below its center. The first
+    leans on the door, and each other touches an earlier one.
+  - No part of a twig is under the ground, or inside the house's walls and roof. The chimney isn't
+    counted.
+  - Two weeds' twigs never meet between the grid's points. This takes a twig as a line with no width
+    and sharp bends.
 - The boxes that hold station names never overlap.
 - No two stations have the same name, and nor do two lines, by the program's own way of comparing
   names. That it ignores case and invisible characters is only tested. Names that differ by a
@@ -102,6 +138,8 @@ layout is written out as SVG.
 - The search for room for a name that has to appear always ends, with the name on the map.
 
 **Checked on every run,** so the program would stop rather than draw a map that breaks it
+- With `--done`, the heap that's left keeps those rules too, except that a weed's way to the door
+  may lead through later weeds. It's proved that a heap that passes the check does all that.
 - The scenic journey starts at Doormat, follows the twigs of its lines with no jump, and only
   changes lines at an interchange between them. It's proved that a journey that passes the check
   does all that.
@@ -114,10 +152,14 @@ layout is written out as SVG.
 **Only tested**
 - A list of errands always gets a map. The program would stop if a weed found no resting place, or
   if the planner found no way to the sky. Nor is it proved that the loops that grow a weed, plan
-  the journey and number a repeated name come to an end.
+  the journey, move weeds after `--done` and number a repeated name come to an end.
+- No weed moves without need. Nothing moves if what's left is a heap as it lies, and no weed that
+  moved could be put back. That doesn't make the moves the fewest possible.
+- A finished errand's name and color are nowhere on the map, in the key or in the directions.
+  Finishing the last errands is the same as leaving them off, and the order doesn't matter.
 - The search for the best journey comes to an end, with an answer that passes its check. It's
   compared with a slow, plain search on small maps.
-- The scenic journey has three changes, and Open Air is open to the sky.
+- The scenic journey has three changes where the heap allows, and Open Air is open to the sky.
 - The directions match the journey, and the card has the same words.
 - Asking for a journey changes no weed, station or name. A refusal prints nothing on standard
   output, and saves nothing.
@@ -138,6 +180,7 @@ layout is written out as SVG.
 
 test/picture.py checks the resting, the interchanges, the journey, the names and the colors from the
 SVG alone, on up to 300 errands. test/journeys.py checks the pictures of planned journeys against
-the map with none asked for. test/house.py checks that the walls, the roof, the door and the ground
-are drawn on the outline that the weeds rest on. A twig on that outline has to touch them, and sink
-in by no more than a pixel and a half.
+the map with none asked for, and test/finished.py checks those with errands done against the whole
+list's. test/house.py checks that the walls, the roof, the door and the ground are drawn on the
+outline that the weeds rest on. A twig on that outline has to touch them, and sink in by no more
+than a pixel and a half.
