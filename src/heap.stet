@@ -108,6 +108,7 @@ fn are_apart(weeds: [Weed]) -> Bool {
 
   var middles = Set<Point>()
   for index, settled in weeds {
+    // So one look in the set compares this weed with all the earlier ones.
     invariant every other in weeds[..index] { weed.has_every_middle(other, middles) }
 
     if settled.middles().any(middle => middles.has(middle)) { return false }

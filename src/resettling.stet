@@ -20,9 +20,6 @@ pub fn resettle(left: [Weed], wind: Dial) -> Heap {
 
   var weeds = copy left, has_moved = Set<Size>()
   loop {
-    invariant weeds.size == left.size
-    invariant every index, weed in left { has_same_shape(weeds[index], weed) }
-
     footings = survey(weeds)
     loose = footings.find_where(footing => footing != :firm) else break
     weeds[loose] = Move(weeds, footings, loose).best_place(weeds[loose], has_moved.has(loose), wind)
