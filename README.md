@@ -110,36 +110,40 @@ argument that would be taken for an option, such as `-milk` or a `-` and then a 
 ## How sure it is
 
 The proofs are about the map's layout, and hold for every map that gets drawn. They stop where the
-layout is written out as SVG.
+layout is written out as SVG. Reading the list, and working out which errands `--done` names, are
+only tested.
 
 **Proved**
 - There's one weed for each errand that isn't done, in order, and none for one that is. However it
-  settles or moves, it keeps the shape that it grew in. Working out which errands `--done` names is
-  only tested.
-- The lines that are left have the names and notices that they have in the whole list, and the
-  numbers that choose their colors.
+  settles or moves, it keeps the shape that it grew in.
+- After `--done`, each line that's left keeps its name and its service notice. It also keeps the
+  number that chooses its color.
 - Each weed is in one piece, and made of single steps that are level, upright or at 45 degrees,
   however it's turned and moved.
 - Two weeds have an interchange at a point of the map's grid exactly when both pass through it.
 - The first weed stands on the ground, and passes through Doormat.
 - Without `--done`, the heap keeps these rules:
-  - Every weed touches the ground, the roof or an earlier weed somewhere below its center. The first
-    leans on the door, and each other touches an earlier one.
+  - Every weed rests, which means that it touches the ground, the roof or an earlier weed somewhere
+    below its center. One touch at its side is enough, so a weed may hang with nothing under it.
+    The proof takes the program's word for where a weed's center is.
+  - The first weed leans on the door, and each of the others touches an earlier one.
   - No part of a twig is under the ground, or inside the house's walls and roof. The chimney isn't
     counted.
   - Two weeds' twigs never meet between the grid's points. This takes a twig as a line with no width
     and sharp bends.
-- The boxes that hold station names never overlap.
+- The boxes that hold station names never overlap. That each box has the right words in it, and
+  that they fit, is only tested.
 - No two stations have the same name, and nor do two lines, by the program's own way of comparing
   names. That it ignores case and invisible characters is only tested. Names that differ by a
   look-alike letter from another script count as different.
-- Each name's box is at the end of its thin line, or else within 15 pixels of its station, across
-  and up (22 for Doormat). It's never on top of the station.
-- The search for room for a name that has to appear always ends, with the name on the map.
+- Each name's box is within 15 pixels of its station, across and up (22 for Doormat), or else at the
+  end of the thin line that ties it there. It never covers the middle of its station.
+- When a name has to appear, the search for room always ends with that name on the map.
 
 **Checked on every run,** so the program would stop rather than draw a map that breaks it
-- With `--done`, the heap that's left keeps those rules too, except that a weed's way to the door
-  may lead through later weeds. It's proved that a heap that passes the check does all that.
+- With `--done`, what's left keeps the heap's rules above, with one difference. A weed needn't touch
+  an earlier one, so long as some chain of weeds joins it to the door. It's proved that a heap that
+  passes the check does all that.
 - The scenic journey starts at Doormat, follows the twigs of its lines with no jump, and only
   changes lines at an interchange between them. It's proved that a journey that passes the check
   does all that.
@@ -153,8 +157,9 @@ layout is written out as SVG.
 - A list of errands always gets a map. The program would stop if a weed found no resting place, or
   if the planner found no way to the sky. Nor is it proved that the loops that grow a weed, plan
   the journey, move weeds after `--done` and number a repeated name come to an end.
-- No weed moves without need. Nothing moves if what's left is a heap as it lies, and no weed that
-  moved could be put back. That doesn't make the moves the fewest possible.
+- No weed moves without need. The tests show that nothing moves if what's left is a heap as it lies,
+  and that no weed that moved could be put back by itself. But now and then several move that could
+  all have stayed, which is a bug in REVIEWS.md.
 - A finished errand's name and color are nowhere on the map, in the key or in the directions.
   Finishing the last errands is the same as leaving them off, and the order doesn't matter.
 - The search for the best journey comes to an end, with an answer that passes its check. It's
