@@ -61,3 +61,57 @@ README.md or NOTES.md allows each of these, so none is counted as a bug.
 7. **Should `--done` take an errand as it was typed?** It only takes the line's name, as the ticket
    asks. So `--done "go to the post office"` is refused, a word of over 20 letters needs its "…",
    and the errand `ıspanak` can't be finished by `--done ıspanak`, since its line is Ispanak.
+
+## 2027-01-07, of dab6366
+
+This looks where the review above didn't. Its bug is still open.
+
+**Tried**
+- 34,000 lists of 1 to 50 errands with `--wind`, `--forking` and `--curl` at random, often at 0 or
+  10, and 15,000 of them with `--done`. None panicked or hung, and every whole list of four or more
+  got its three changes.
+- 3,200 more such maps passed test/picture.py's checks. No thin line ran through a station, and no
+  stop's mark touched another mark, another line or the ground.
+- 12,700 planned journeys, with `--avoid`, `--hurry` and `--done`, against a separate search that
+  had only the SVG. Every leg's words and every tie-break matched, as did 3,100 "no journey"s.
+- What each step of each dial changes, the names that everyday phrases get, and odd options.
+- Maps in Chromium, with accents, Cyrillic, Hebrew, Arabic, emoji and markup in the errands.
+- Eight runs saving to one file at once, `-o` to a named pipe or a private file, and standard input
+  that's closed, a folder or UTF-16.
+- 1,000 errands took 30 s, or 42 s if they're all the same. Journeys across 1,000 took under a
+  minute.
+
+Both bugs are small.
+
+### Bug: an errand that fits loses its last word
+
+    doormat "turn heating on" "turn heating off" "check in" --directions
+
+- **Right answer:** the lines are Turn Heating on, Turn Heating Off and Check in, however "on" and
+  "in" are capitalized. NOTES.md says that a name is its errand without openers or articles, in at
+  most 20 characters. These have 16 at most, and their last words are neither.
+- **What it did:** they're Turn Heating, Turn Heating Off and Check. "Lie in" is Lie, too.
+- **What follows:** `--done "turn heating on"` is refused. And `doormat "check in" check gym --done
+  check` blows away the weed of "check in", while "check" stays as Check Again.
+
+### Bug: `--curl` does nothing above 7
+
+    doormat "go to the post office" "call the dentist" bank "buy milk" "dry cleaning" --curl 10
+
+- **Right answer:** twigs that curl further than with `--curl 7`. README.md gives the range as 0 to
+  10, and `--help` says that it's "how far each twig curls inward".
+- **What it did:** 7, 8, 9 and 10 draw the same map, byte for byte. So did all of 1,000 random lists
+  of five errands, half of them with other seeds and dials.
+
+### For the owner to decide
+
+1. **May a name lose the word that matters?** "buy vitamin A" is Buy Vitamin, "visit Pop tomorrow"
+   is Tomorrow, and "pay for prescriptions" is Pay. Each follows the rule in NOTES.md.
+2. **Should an errand that starts with `-o` be refused?** `doormat gym "-order cake"` prints
+   nothing, exits with 0, and saves Gym's map in a file called `rder cake`. README.md does say to
+   put such an errand after `--`, but `-milk` gets an error.
+3. **Should a lone carriage return, or U+2028, end a line of standard input?** Each counts as a
+   space. So `printf 'bank\xe2\x80\xa8vet\n' | doormat` draws one line, Bank Vet, and
+   `printf '# Today\rbank\rvet\r' | doormat` says that no errands were given.
+4. **Do names need room for stacked accents?** In Chromium with Liberation Sans, the top of a name's
+   box cuts most of the tilde off `Ỗ`, on the map and on the card. Single accents fit.
