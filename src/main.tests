@@ -89,6 +89,44 @@ test "a pasted to-do list draws the map of its errands" with scenarios {
   })
 }
 
+test "a whole list may be one argument" with scenarios {
+  list = "# Today\n- [ ] bank\n- [x] haircut\n- [ ] vet\r\n- [ ] buy milk\n"
+  stdout = """
+    Doormat to Open Air, with three changes
+    From Doormat, take the Bank line.
+      15 minutes, through Bank After Lunch.
+    At Dither Cross, change to the Vet line.
+      14 minutes, non-stop.
+    At Kettle Circus, change to the Gym line.
+      8 minutes, through Gym Tomorrow.
+    At Biscuit Green, change to the Buy Milk line.
+      41 minutes, through Dawdle Junction.
+    Alight at Open Air. Allow 78 minutes, on six legs.
+
+    """
+  with_tool(() => {
+    expect run_command("'{list}' gym --directions") == CommandResult { stdout }
+  })
+}
+
+test "a carriage return, U+2028 or U+2029 ends a line of standard input" with scenarios {
+  stdout = """
+    Doormat to Open Air, with two changes
+    From Doormat, take the Bank line.
+      15 minutes, through Bank After Lunch.
+    At Dither Cross, change to the Vet line.
+      23 minutes, non-stop.
+    At Kettle Circus, change to the Gym line.
+      25 minutes, through Teapot End, Dawdle Junction.
+    Alight at Open Air. Allow 63 minutes, on six legs.
+
+    """
+  with_tool(() => {
+    expect run_command("--directions", input: "# Today\rbank\u{2028}vet\u{2029}gym\r")
+      == CommandResult { stdout }
+  })
+}
+
 test "a list with nothing left to do is refused as an empty one is" with scenarios {
   done = "## Saturday\n- [x] bank\n2. [X]vet\n☑\u{fe0f} gym\n✅ haircut\n* [ ]\n•\n"
   with_tool(() => {
