@@ -127,6 +127,45 @@ test "a carriage return, U+2028 or U+2029 ends a line of standard input" with sc
   })
 }
 
+// How a line of a list starts, and whether that leaves it still to do.
+table Start | marks: Str | is_to_do: Bool {
+  bare      | ""         | true
+  numbered  | "  1. "    | true
+  unticked  | "- [ ] "   | true
+  ticked    | "- [x] "   | false
+  heading   | "# "       | false
+}
+
+table Ending          | typed: Str {
+  line_feed           | "\n"
+  carriage_return     | "\r"
+  both                | "\r\n"
+  line_separator      | "\u{2028}"
+  paragraph_separator | "\u{2029}"
+  blank_lines         | "\n\r \u{2029}"
+}
+
+data Row { start: Start, ending: Ending, ends_argument: Bool }
+
+type Rows = List<Row> where it.size <= 6
+
+test "each line that's still to do is one weed, however it's given" (rows: Rows) with scenarios {
+  var arguments: List<Text> = [""], wanted = List<Text>()
+  for number, row in rows {
+    arguments[arguments.size - 1].add("{row.start.marks}job {number}{row.ending.typed}")
+    if row.ends_argument { arguments.push("") }
+    if row.start.is_to_do { wanted.push("Job {number}") }
+  }
+
+  arguments[arguments.size - 1].add("gym")
+  with_tool(() => {
+    printed = run_command("", input: arguments.join(""))
+    expect printed.exit_code == 0 and line_names(printed.stdout) == wanted + ["Gym"]
+    expect drawn_lines(printed.stdout).size == wanted.size + 1
+    expect run_command(shlex.join(arguments)) == printed
+  })
+}
+
 test "a list with nothing left to do is refused as an empty one is" with scenarios {
   done = "## Saturday\n- [x] bank\n2. [X]vet\n☑\u{fe0f} gym\n✅ haircut\n* [ ]\n•\n"
   with_tool(() => {
