@@ -5,8 +5,8 @@
   that it does, since the map has always been one network, whose first weed leans on the door.
 
 ## Rules that must always hold
-1. Every errand that isn't done is one tumbleweed, and the same words and options always draw the
-   same map.
+1. Every line of my list that's still to do is one tumbleweed, however the list is given. The same
+   words and options always draw the same map.
 2. No weed floats. Each rests on the ground, the house or a weed that blew in before it, and the
    first leans on the door.
 3. There's an interchange wherever two weeds touch, and nowhere else.

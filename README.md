@@ -89,7 +89,9 @@ left alone.
 
 ## Pasting a to-do list
 
-These rules apply alike to arguments and to lines of standard input, after any indent.
+A line feed, a carriage return, U+2028 or U+2029 ends a line, in an argument as on standard input.
+So `out/doormat "$(cat list)" gym` draws the whole list, and then Gym. Each line is its own errand,
+and these rules apply to it after any indent.
 
 - One bullet or one list number at the start is dropped. A list number is one to three of the digits
   0-9, then `.` or `)`, then a space or the end of the line.
@@ -177,6 +179,8 @@ only tested.
 - Names that differ only in case or invisible characters count as the same, and each keeps its own
   capitals.
 - A weed never touches itself, and has no bend sharper than 45 degrees.
+- Each line that's still to do is one errand, however it ends, and whether it's in an argument or on
+  standard input.
 - The same words and options draw the same map, with or without a list's marks, headings and ticked
   lines.
 - The SVG shows the layout. Each interchange gets its ring, each name is drawn in its box at its

@@ -20,6 +20,13 @@ const articles: List<Text> = ["a", "an", "my", "some", "that", "the"]
 // Words that stay in lower case, and that a shortened name can't end with.
 const joiners: List<Text> = ["about", "and", "at", "for", "from", "in", "of", "on", "to", "with"]
 
+// Returns the errands that are still to do, in any number of lines.
+pub fn read_list(text: Str) -> List<Errand> {
+  unicode.split_where(text, ends_line).filter_map(line => read(line))
+}
+
+fn ends_line(c: Char) -> Bool { c is '\n' | '\r' | '\u{2028}' | '\u{2029}' }
+
 // Returns none for a heading, a job that's done, or a line with nothing to see but a list's marks.
 pub fn read(line: Str) -> Errand? {
   tidied = visible_words(line).join(" ")

@@ -146,6 +146,13 @@ test "no other character is a mark" {
   }
 }
 
+test "no other character ends a line" {
+  for code in 0..0x2_0000 {
+    c = Char.of(u32(code)) else continue
+    expect read_list("bank{c}vet").size == if code is 0x0a | 0x0d | 0x2028 | 0x2029 { 2 } else { 1 }
+  }
+}
+
 const near_misses: List<Text> = [
   "1000. milk",
   "1.milk",

@@ -50,17 +50,17 @@ fn refuse(refusal: Refusal) -> u8 {
 
 fn main() -> u8 {
   options = cli.read<Options>("doormat") catch e { return cli.report(e) }
-  var lines = List<Text>()
+  var texts = List<Text>()
   for argument in options.errands {
     typed = system.raw_name_bytes(argument).into_text()
-    lines.push(typed else return io.report(2, "doormat: an errand isn't UTF-8 text"))
+    texts.push(typed else return io.report(2, "doormat: an errand isn't UTF-8 text"))
   }
 
-  if lines.is_empty() {
-    lines = read_lines() catch e { return io.report(2, "doormat: {e}") }
+  if texts.is_empty() {
+    texts = read_lines() catch e { return io.report(2, "doormat: {e}") }
   }
 
-  list = lines.filter_map(line => errands.read(line))
+  list = texts.flat_map(text => errands.read_list(text))
   if list.is_empty() {
     return io.report(2, "doormat: no errands were given, so the door is clear")
   }
