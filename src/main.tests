@@ -194,6 +194,26 @@ test "names that only differ in capitals are told apart, and keep their capitals
   })
 }
 
+test "an errand that fits keeps its last word" with scenarios {
+  list = "turn heating on\nturn heating off\nbuy vitamin A\nwrite to the council about the bins\n"
+  stdout = """
+    Doormat to Open Air, with three changes
+    From Doormat, take the Turn Heating On line.
+      26 minutes, through Turn Heating On Someday.
+    At Dither Cross, change to the Buy Vitamin A line.
+      24 minutes, non-stop.
+    At Kettle Circus, change to the Turn Heating Off line.
+      29 minutes, through Turn Heating Off By Friday.
+    At Biscuit Green, change to the Write to Council line.
+      21 minutes, non-stop.
+    Alight at Open Air. Allow 100 minutes, on six legs.
+
+    """
+  with_tool(() => {
+    expect run_command("--directions", input: list) == CommandResult { stdout }
+  })
+}
+
 const five = "go to the post office\ncall the dentist\nbank\nbuy milk\ndry cleaning\n"
 
 test "--directions prints the scenic journey, and what each leg passes" with scenarios {
@@ -434,6 +454,21 @@ test "a line keeps its name when the one that it's named after is done" with sce
   with_tool(() => {
     expect line_names(run_command("bank bank bank --done bank").stdout) == ["Bank Again", "Bank 3"]
     expect run_command("bank bank --done bank --to bank").exit_code == 2
+  })
+}
+
+test "finishing \"check\" leaves \"check in\" to do" with scenarios {
+  stdout = """
+    Doormat to Open Air, with one change
+    From Doormat, take the Gym line.
+      18 minutes, non-stop.
+    At Dither Cross, change to the Check In line.
+      26 minutes, non-stop.
+    Alight at Open Air. Allow 44 minutes, on six legs.
+
+    """
+  with_tool(() => {
+    expect run_command("gym 'check in' check --done check --directions") == CommandResult { stdout }
   })
 }
 
