@@ -40,8 +40,11 @@
 
 ## Other rules
 - A line is named after its errand, without openers such as "go to the" or articles, in at most 20
-  characters. Case and spacing don't change the weed's shape. Lines and words with nothing to see
-  are skipped, and soft hyphens and marks that change the text's direction are dropped.
+  characters. If the name reaches the errand's last word, it keeps that word, whatever it is, and
+  starts it with a capital: Turn Heating On, Buy Vitamin A. A name that's cut short doesn't end with
+  a word such as "about" or "on".
+- Case and spacing don't change a weed's shape. Lines and words with nothing to see are skipped, and
+  soft hyphens and marks that change the text's direction are dropped.
 - In a list's marks, a tab or any run of spaces counts as one space, even inside `[ ]`. An empty
   checkbox, or a bullet that needs no space, may be in emoji form too, as ▪️ is.
 - What follows the marks is the errand, even if it looks like another mark. So "- # milk" isn't a

@@ -176,6 +176,7 @@ only tested.
 - No name covers a twig, a ring, a stop's mark, another's thin line or the house. None is as near
   to another station as to its own, and no thin line runs through another station. NOTES.md has the
   exceptions, for very crowded maps.
+- A line's name keeps its errand's last word, if it can reach it in 20 characters.
 - Names that differ only in case or invisible characters count as the same, and each keeps its own
   capitals.
 - A weed never touches itself, and has no bend sharper than 45 degrees.

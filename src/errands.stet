@@ -14,10 +14,10 @@ const openers: List<Text> = [
   "remember", "round", "should", "the", "to", "visit",
 ]
 
-// Words that are left out, unless they begin the name.
+// Words that are left out, unless they begin the name or end the errand.
 const articles: List<Text> = ["a", "an", "my", "some", "that", "the"]
 
-// Words that stay in lower case, and that a shortened name can't end with.
+// Words that stay in lower case inside a name, and that a shortened name can't end with.
 const joiners: List<Text> = ["about", "and", "at", "for", "from", "in", "of", "on", "to", "with"]
 
 // Returns the errands that are still to do, in any number of lines.
@@ -65,14 +65,17 @@ fn is_visible(c: Char) -> Bool {
 fn place_name(words: [Text]) -> Text {
   start = words.find_where(word => not is_among(openers, word)) else 0
   var kept: List<Text> = [shortened(words[start])]
-  for word in words[start + 1..] {
-    if is_among(articles, word) { continue }
+  for index in start + 1..words.size {
+    word = words[index]
+    is_last = index == words.size - 1
+    if is_among(articles, word) and not is_last { continue }
     if unicode.grapheme_count("{kept.join(" ")} {word}") > longest_place { break }
+    if is_last { return "{title(kept)} {capitalized(word)}" }
     kept.push(word)
   }
 
   while kept.size > 1 and is_among(joiners, kept[kept.size - 1]) { _ = kept.pop() }
-  capitalized(kept.map(word => title_word(word)).join(" "))
+  title(kept)
 }
 
 fn is_among(list: [Text], word: Str) -> Bool { list.has(unicode.lower(word)) }
@@ -81,6 +84,8 @@ fn shortened(word: Str) -> Text {
   if unicode.grapheme_count(word) <= longest_place { return word }
   "{unicode.first_graphemes(word, longest_place - 1)}…"
 }
+
+fn title(words: [Text]) -> Text { capitalized(words.map(word => title_word(word)).join(" ")) }
 
 fn title_word(word: Str) -> Text {
   if is_among(joiners, word) { unicode.lower(word) } else { capitalized(word) }

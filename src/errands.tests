@@ -4,7 +4,11 @@ expect read("go to the post office")?.place == "Post Office"
 expect read("- call the dentist")?.place == "Call Dentist"
 expect read("write to the council about the bins")?.place == "Write to Council"
 expect read("renew TV licence")?.place == "Renew TV Licence"
-expect read("go to")?.place == "Go"
+expect read("go to")?.place == "Go To"
+expect read("log on to")?.place == "Log on To"
+expect read("switch the dishwasher on")?.place == "Switch Dishwasher On"  // It just fits.
+expect read("switch the dishwashers on")?.place == "Switch Dishwashers"
+expect read("write to council on a")?.place == "Write to Council"
 expect read("épicerie")?.place == "Épicerie"
 expect read("supercalifragilisticexpialidocious")?.place == "Supercalifragilisti…"
 expect read("bank\u{0}\u{ffff}run")?.place == "Bank Run"
