@@ -79,3 +79,23 @@ test "a weed doesn't climb to a perch just to save another from moving" {
   whole = settling.pile_up(list.map(words => growth.grow(words, rules)), rules.wind)
   expect resettle(whole.weeds[1..], rules.wind).weeds[1].knots.any(at => at.y == 0)
 }
+
+// Returns the errands whose weeds move.
+fn moved_by_finishing(list: Str, done: [Str]) -> List<Text> {
+  rules = Rules {}
+  jobs = list.words().list()
+  whole = settling.pile_up(jobs.map(words => growth.grow(words, rules)), rules.wind).weeds
+  kept = List.filled_by(jobs.size, number => number).filter(number => not done.has(jobs[number]))
+  check_moves(kept.map(number => whole[number]), rules.wind).map(index => "{jobs[kept[index]]}")
+}
+
+test "two weeds that can only stay together both stay" {
+  expect moved_by_finishing("hedge passport gym laundry optician tyres library", ["hedge"])
+    == ["passport", "optician"]
+}
+
+test "five weeds that can only stay together all stay" {
+  list = "stamps windows piano florist boiler plumber ironing laundry optician dentist tax"
+    + " passport lawn tyres haircut recycling"
+  expect moved_by_finishing(list, ["stamps", "ironing"]) == ["windows", "plumber"]
+}
