@@ -3,7 +3,10 @@ import ./house
 import ./samples { Count, heap_of }
 
 // The rules of a heap, from NOTES.md. It owes nothing to `survey` or to `heap.checked`.
-fn is_sound(weeds: [Weed]) -> Bool {
+fn is_sound(weeds: [Weed]) -> Bool { is_sound_so_far(weeds) and is_in_one_piece(weeds) }
+
+// The rules that no later weed could mend.
+fn is_sound_so_far(weeds: [Weed]) -> Bool {
   var seen = Set<Point>(), rings = List<Point>()
   for weed in weeds {
     low = weed.knots.filter(at => at.y < weed.center.y)
@@ -12,6 +15,14 @@ fn is_sound(weeds: [Weed]) -> Bool {
     seen.extend(weed.knots)
   }
 
+  middles = weeds.flat_map(weed => weed.middles())
+  weeds[0].knots.any(at => house.is_door(at))
+    and weeds[0].knots.any(at => at.y == 0)
+    and Set.of(middles).size == middles.size
+    and rings.all(at => at.y > 0 and rings.count(other => other.squared_distance(at) <= 2) == 1)
+}
+
+fn is_in_one_piece(weeds: [Weed]) -> Bool {
   var reached = Set.of(weeds[0].knots)
   for _ in weeds {
     for weed in weeds {
@@ -19,12 +30,22 @@ fn is_sound(weeds: [Weed]) -> Bool {
     }
   }
 
-  middles = weeds.flat_map(weed => weed.middles())
-  weeds[0].knots.any(at => house.is_door(at))
-    and weeds[0].knots.any(at => at.y == 0)
-    and reached.size == seen.size
-    and Set.of(middles).size == middles.size
-    and rings.all(at => at.y > 0 and rings.count(other => other.squared_distance(at) <= 2) == 1)
+  weeds.all(weed => reached.has(weed.knots[0]))
+}
+
+// Returns each group of moved weeds that could go back together, by trying them all.
+fn groups_that_could_stay(weeds: [Weed], left: [Weed]) -> List<List<Size>> {
+  var groups: List<List<Size>> = [[]]
+  for index, home in left {
+    if weeds[index] != home { groups = groups + groups.map(group => group + [index]) }
+    groups.retain(group => is_sound_so_far(with_group_back(weeds[..index + 1], left, group)))
+  }
+
+  groups.filter(group => not group.is_empty() and is_sound(with_group_back(weeds, left, group)))
+}
+
+fn with_group_back(weeds: [Weed], left: [Weed], group: [Size]) -> List<Weed> {
+  List.filled_by(weeds.size, index => if group.has(index) { left[index] } else { weeds[index] })
 }
 
 fn centered(weed: Weed) -> Weed { weed.moved(grid.origin.minus(weed.center)) }
@@ -37,25 +58,47 @@ fn check_moves(left: [Weed], wind: Dial) -> List<Size> {
   for index, home in left {
     if weeds[index] == home { continue }
     expect centered(home).tumbles().has(centered(weeds[index]))
-    expect not is_sound(weeds[..index] + [home] + weeds[index + 1..])
     moved.push(index)
   }
 
+  expect groups_that_could_stay(weeds, left) == []
   expect moved.is_empty() == is_sound(left)
   moved
 }
 
-test "what's left is a heap, and no weed that moved could be put back" (
+// Each bit of `gone` stands for one weed.
+fn thinned(weeds: [Weed], gone: u32) -> List<Weed> {
+  var left = List<Weed>()
+  for index, weed in weeds {
+    if (gone >> index) & 1 == 0 { left.push(weed) }
+  }
+
+  left
+}
+
+test "what's left is a heap, and no weeds that moved could be put back" (
   count: Count,
   rules: Rules,
   gone: u16,
 ) {
-  var left = List<Weed>()
-  for index, weed in heap_of(count, rules).weeds {
-    if (gone >> index) & 1 == 0 { left.push(weed) }
-  }
-
+  left = thinned(heap_of(count, rules).weeds, gone)
   if not left.is_empty() { _ = check_moves(left, rules.wind) }
+}
+
+// Few real moves leave a group that could have stayed, but piling the weeds up afresh often does.
+test "wherever the weeds were moved to, every group that can go back does" (
+  count: Count,
+  rules: Rules,
+  gone: u16,
+  other_wind: Dial,
+) {
+  left = thinned(heap_of(count, rules).weeds, gone)
+  if left.is_empty() { return }
+  moved = settling.pile_up(left.map(weed => centered(weed)), other_wind).weeds
+  var weeds = copy moved
+  put_back(edit weeds, left)
+  expect is_sound(weeds) and groups_that_could_stay(weeds, left) == []
+  for index, weed in weeds { expect weed == left[index] or weed == moved[index] }
 }
 
 test "whichever weed of twenty goes, most of the others stay" {
