@@ -1,8 +1,7 @@
 # Notes
 
 ## Open questions
-- Does a weed need to move if `--done` leaves it on the ground, but cut off from Doormat? It's taken
-  that it does, since the map has always been one network, whose first weed leans on the door.
+None.
 
 ## Rules that must always hold
 1. Every line of my list that's still to do is one tumbleweed, however the list is given. The same
@@ -33,8 +32,9 @@
 16. A refusal prints nothing on standard output, and leaves any `-o` file alone.
 17. A finished errand leaves nothing behind on the map, in the key or in the directions.
 18. Every other errand keeps its weed, its color, its line's name and its service notice.
-19. No weed moves without need. It only moves if the heap would otherwise break rule 2, have a weed
-    that can't be reached from Doormat, or have twigs that meet with no room for an interchange.
+19. No weed moves without need, alone or in a group. If any of those that moved went back together,
+    with the others as drawn, the heap would break rule 2, have a weed that can't be reached from
+    Doormat, or have twigs that meet with no room for an interchange.
 20. Finishing only the last errands of a list draws the same map, byte for byte, as leaving them
     off. The order of the `--done` options doesn't matter, and nor does naming a line twice.
 
@@ -74,6 +74,8 @@
   neighbors from moving. Among equals it would rather not perch, then not turn over, then not go
   far. It only climbs to a perch, or pushes out a weed that could have stayed, if it has no other
   place.
+- Then the moved weeds that can go back do, first singly and then in groups. If two groups could
+  each go back but not both, it's the one with the earliest weed that's not in the other.
 - With one to three errands, the scenic journey has one change fewer than there are lines. If
   finished errands leave no chain of four lines from Doormat, it takes the longest that there is.
 - A finished line's name is free for what's left. With "Dither Cross" done, an interchange may be

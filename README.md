@@ -46,7 +46,9 @@ Keep the list as it was this morning, and name each finished line as you would f
 order. Its weed is gone, with its stops, its interchanges and its entry in the key. The other weeds
 keep their shapes, colors, line names and service notices. One only moves if it has lost its rest or
 its way to Doormat, or is in the way of another that has to move. If the first errand is done, the
-next goes to the door. A weed that moves may turn over.
+next goes to the door. A weed that moves may turn over. No group of the weeds that moved, large or
+small, could go back and still make a heap with the others as drawn. That holds for a list of any
+length.
 
 The stations, Open Air and the journey are worked out afresh, so the scenic journey may have fewer
 changes, or now and then more. The planner's options apply to the new map, where a finished line and
@@ -160,8 +162,7 @@ only tested.
   if the planner found no way to the sky. Nor is it proved that the loops that grow a weed, plan
   the journey, move weeds after `--done` and number a repeated name come to an end.
 - No weed moves without need. The tests show that nothing moves if what's left is a heap as it lies,
-  and that no weed that moved could be put back by itself. But now and then several move that could
-  all have stayed, which is a bug in REVIEWS.md.
+  and that no group of moved weeds could be put back, by trying every group on lists of up to 30.
 - A finished errand's name and color are nowhere on the map, in the key or in the directions.
   Finishing the last errands is the same as leaving them off, and the order doesn't matter.
 - The search for the best journey comes to an end, with an answer that passes its check. It's

@@ -17,6 +17,12 @@ const seedlings = 4
 // No twig is farther than this from its weed's center, up, down or sideways.
 pub const max_reach = max_radius + stray_length
 
+// Whether weeds with these centers are near enough that they might touch.
+pub fn are_within_reach(one: Point, other: Point) -> Bool {
+  gap = one.minus(other)
+  max(gap.x.abs(), gap.y.abs()) <= 2 * max_reach
+}
+
 // The growing end of a twig.
 data Shoot {
   knot: Size,

@@ -7,7 +7,8 @@ import ./grid { Point }
 import ./growth { Dial }
 import ./heap { Heap }
 import ./interchanges { Interchange }
-import ./settling { Site, Touch }
+import ./settling { Site, Touch, is_held_up }
+import ./staying
 import ./weed { Weed, has_same_shape }
 
 // `left` has the weeds where they lay in the whole heap, in the order that they blew in.
@@ -54,10 +55,6 @@ fn survey(weeds: [Weed]) -> List<Footing> {
   }
 
   footings
-}
-
-fn is_held_up(weed: Weed, touches: [Touch]) -> Bool {
-  touches.any(touch => touch.at.y < weed.center.y)
 }
 
 fn meets_a_weed(touches: [Touch]) -> Bool { touches.any(touch => touch.support is :weed(_)) }
@@ -138,8 +135,7 @@ fn Move.can_land(self, moved: Weed, may_rely_on_later: Bool) -> Bool {
 
 // Returns 1 if the moved weed would make this one firm, and -1 if it would knock it off its rest.
 fn Loose.help_from(self, moved: Weed) -> Int {
-  gap = @center.minus(moved.center)
-  if max(gap.x.abs(), gap.y.abs()) > 2 * growth.max_reach { return 0 }
+  if not growth.are_within_reach(@center, moved.center) { return 0 }
   if not @site.has_room_for(moved) {
     return if @is_resting { -1 } else { 0 }
   }
@@ -151,7 +147,8 @@ fn Loose.help_from(self, moved: Weed) -> Int {
   if is_saved { 1 } else { 0 }
 }
 
-// A later move can take away the need for an earlier one.
+// A later move can take away the need for earlier ones. The weeds that can go back alone do so
+// first, and then those that can only go together.
 fn put_back(edit weeds: List<Weed>, left: [Weed]) {
   proved require weeds.size == left.size
   proved require every index, weed in left { has_same_shape(weeds[index], weed) }
@@ -159,6 +156,7 @@ fn put_back(edit weeds: List<Weed>, left: [Weed]) {
   claim every index, weed in left { has_same_shape(weeds[index], weed) }
 
   while needless_move(weeds, left) is some(index) { weeds[index] = left[index] }
+  for index in staying.group(weeds, left) { weeds[index] = left[index] }
 }
 
 fn needless_move(weeds: [Weed], left: [Weed]) -> Size? {

@@ -110,6 +110,12 @@ test "whichever weed of twenty goes, most of the others stay" {
   }
 }
 
+test "no weeds of thirty move without need" (rules: Rules, gone: u32, also_gone: u32) {
+  set_time_limit(120s)
+  left = thinned(heap_of(30, rules).weeds, gone & also_gone)
+  if not left.is_empty() { _ = check_moves(left, rules.wind) }
+}
+
 test "the top of a heap comes down when all that's under it goes" {
   rules = Rules { wind: each(0, 10), forking: each(0, 10) }
   expect check_moves(heap_of(20, rules).weeds[12..], rules.wind).has(0)

@@ -85,7 +85,7 @@ fn Site.resting_place(self, weed: Weed, wind: Dial) -> Weed {
     for landing in landings {
       moved = tumbles[landing.tumble].moved(landing.center)
       touches = @touches(moved)
-      if not touches.any(touch => touch.at.y < moved.center.y) { continue }
+      if not is_held_up(moved, touches) { continue }
       if must_balance and not @is_balanced(moved, touches) { continue }
       if @joins_heap(moved, touches) and @meets_cleanly(moved) { return moved }
     }
@@ -192,6 +192,10 @@ pub fn Site.touches(self, weed: Weed) -> List<Touch> {
   }
 
   found
+}
+
+pub fn is_held_up(weed: Weed, touches: [Touch]) -> Bool {
+  touches.any(touch => touch.at.y < weed.center.y)
 }
 
 // A weed is steady on the ground, or in the hollow between a weed on its right and either a weed or
