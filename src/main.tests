@@ -350,6 +350,7 @@ test "any one of the planner's options asks for the best journey" with scenarios
 test "a refusal says why, prints nothing and leaves the -o file alone" with scenarios {
   (asked, exit_code, reason) = each(
     ("--avoid 'Call Dentist'", 1, "no journey"),
+    ("--avoid 'call the dentist'", 1, "no journey"),
     ("--avoid 'Post Office'", 1, "no journey"),
     ("--to Narnia --directions", 2, "Narnia"),
     ("--from ' nar\"ni\u{200d}a  \\'", 2, " nar\"ni\u{200d}a  \\"),
@@ -469,6 +470,25 @@ test "finishing \"check\" leaves \"check in\" to do" with scenarios {
     """
   with_tool(() => {
     expect run_command("gym 'check in' check --done check --directions") == CommandResult { stdout }
+  })
+}
+
+test "an errand can be finished by its own words, but a line's name comes first" with scenarios {
+  done = "--done bank --done 'Call the  DENTIST' --done 'go to the bank'"
+  list = "gym\nvet\ngo to the bank\nbank\n- [ ] call the dentist\n"
+  stdout = """
+    Doormat to Open Air, with two changes
+    From Doormat, take the Gym line.
+      19 minutes, non-stop.
+    At Dither Cross, change to the Vet line.
+      29 minutes, through Vet Perhaps, Vet By Friday.
+    At Kettle Circus, change to the Bank Again line.
+      44 minutes, through Bank Again (Closed).
+    Alight at Open Air. Allow 92 minutes, on six legs.
+
+    """
+  with_tool(() => {
+    expect run_command("{done} --directions", input: list) == CommandResult { stdout }
   })
 }
 
