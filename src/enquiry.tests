@@ -32,3 +32,11 @@ test "every station and every line answers to its own name" (line: Text) {
   for station in signs.stations { expect station_called(station.name, signs) == station.at }
   for index, name in map.line_names() { expect line_called(name, map.line_names()) == index }
 }
+
+test "any errand can be finished by its own words" (anything: Text) {
+  words = "go to the {anything} before it shuts"
+  list = errands.read_list("gym") + [errands.read("1. [ ] {words}") else panic("it has words")]
+  for typed in [words, " {words.upper_ascii()}\u{200d}", words.replace(" ", "")] {
+    expect finished([typed], list) == Set.of([1])
+  }
+}

@@ -492,6 +492,53 @@ test "an errand can be finished by its own words, but a line's name comes first"
   })
 }
 
+// Errands whose words are often another's words, or another's name.
+const namesakes: List<Text> = [
+  "bank", "go to the bank", "Go to the BANK", "bank again", "doormat", "call the vet", "call vet",
+]
+
+type Namesake = Int where 0 <= it < namesakes.size
+type Namesakes = List<Namesake> where 1 <= it.size <= 5
+
+// Returns the name of the line that's meant. Each line is given as its name and its errand.
+fn line_meant(typed: Str, lines: [(Text, Text)]) -> Text? {
+  wanted = typed.lower_ascii()
+  by_name = lines.first_where(line => line.0.lower_ascii() == wanted)
+  by_words = lines.first_where(line => line.1.lower_ascii() == wanted)
+  (try (by_name else by_words)).0
+}
+
+test "words mean the line of that name, or else the first errand with them" (
+  chosen: Namesakes,
+  finished: Namesake,
+) with scenarios {
+  list: List<Text> = ["gym"] + chosen.map(number => namesakes[number])
+  input = list.map(errand => "- [ ] {errand}\n").join("")
+  with_tool(() => {
+    key = line_names(run_command("", input: input).stdout)
+    lines = List.filled_by(list.size, number => (key[number], list[number]))
+    done = run_command("--done '{namesakes[finished]}'", input: input)
+    gone = line_meant(namesakes[finished], lines) else {
+      expect done.exit_code == 2 and done.stderr.contains("no line")
+      return
+    }
+
+    expect line_names(done.stdout) == key.filter(name => name != gone)
+
+    // This journey is never closed, so there's always a map to compare.
+    asked = "--done '{gone}' --to Gym"
+    for typed in namesakes {
+      closed = run_command("{asked} --avoid '{typed}'", input: input)
+      if line_meant(typed, lines.filter(line => line.0 != gone)) is some(name) {
+        expect closed.exit_code == 0
+        expect closed == run_command("{asked} --avoid '{name}'", input: input)
+      } else {
+        expect closed.exit_code == 2 and closed.stderr.contains("no line")
+      }
+    }
+  })
+}
+
 test "a ticked line is still skipped, so it can't be named" with scenarios {
   list = "[x] gym\nbank\nvet\n"
   with_tool(() => {
