@@ -1,7 +1,9 @@
 # Notes
 
 ## Open questions
-None.
+- With both "get a hair cut" and "get a haircut" on the list, should `--done getahaircut` finish the
+  first? It's refused, as it would be for two names, rather than blow away a weed that may not be
+  meant.
 
 ## Rules that must always hold
 1. Every line of my list that's still to do is one tumbleweed, however the list is given. The same
@@ -30,7 +32,8 @@ None.
     a name.
 15. The card has the same words as the printed directions.
 16. A refusal prints nothing on standard output, and leaves any `-o` file alone.
-17. A finished errand leaves nothing behind on the map, in the key or in the directions.
+17. `--done` blows away only the errands that I name. A finished errand leaves nothing behind on the
+    map, in the key or in the directions.
 18. Every other errand keeps its weed, its color, its line's name and its service notice.
 19. No weed moves without need, alone or in a group. If any of those that moved went back together,
     with the others as drawn, the heap would break rule 2, have a weed that can't be reached from
@@ -84,7 +87,9 @@ None.
   heap buries every line that's three changes away, as one with errands done now and then does, it
   takes as many as get it to the top.
 - A station or a line may be asked for with spaces left out or put in, as "openair" is. If that fits
-  several names, it means the one that's split into the same words, and is unknown if none is.
+  several names, it means the one that's split into the same words, and is unknown if none is. An
+  errand's words are matched in the same way, once no line's name has fitted. So with "pop corn" and
+  "popcorn" on the list, `--done "pop corn"` finishes Popcorn, and `--done corn` the other.
 - Closing a line doesn't change any other line's service notice.
 - Ticks and bars are stops, rings are interchanges, numbered rings are the beetle's changes, and
   diamonds are Doormat and Open Air.

@@ -42,13 +42,17 @@ it can't write the map. A hundred errands take half a second, and a thousand abo
       46 minutes, through Bank Later On.
     Alight at Open Air. Allow 90 minutes, on six legs.
 
-Keep the list as it was this morning, and name each finished line as you would for `--avoid`, in any
-order. Its weed is gone, with its stops, its interchanges and its entry in the key. The other weeds
-keep their shapes, colors, line names and service notices. One only moves if it has lost its rest or
-its way to Doormat, or is in the way of another that has to move. If the first errand is done, the
-next goes to the door. A weed that moves may turn over. No group of the weeds that moved, large or
-small, could go back and still make a heap with the others as drawn. That holds for a list of any
-length.
+Keep the list as it was this morning, and name each finished errand, in any order. Give its line's
+name, as in `--done "call dentist"`, or its whole words without their list marks, as in
+`--done "call the dentist"`. Case, spacing and invisible characters don't matter. A line's name
+comes first, so with "go to the bank" and then "bank" on the list, `--done bank` finishes the first,
+whose line is Bank. If several errands have the words, it's the first of them.
+
+Its weed is gone, with its stops, its interchanges and its entry in the key. The other weeds keep
+their shapes, colors, line names and service notices. One only moves if it has lost its rest or its
+way to Doormat, or is in the way of another that has to move. If the first errand is done, the next
+goes to the door. A weed that moves may turn over. No group of the weeds that moved, large or small,
+could go back and still make a heap with the others as drawn. That holds for a list of any length.
 
 The stations, Open Air and the journey are worked out afresh, so the scenic journey may have fewer
 changes, or now and then more. The planner's options apply to the new map, where a finished line and
@@ -73,8 +77,9 @@ few of a thousand errands adds a second or two, and finishing the first half add
 
 Any of `--from`, `--to`, `--avoid` and `--hurry` asks for the best journey. With none of them, the
 beetle takes the scenic one. Name a station as the map does, and a line as the key does but without
-its final " line". Case, spacing and invisible characters don't matter. Join a name that looks like
-an option to its own, as in `--to=-milk`.
+its final " line". Like `--done`, `--avoid` also takes an errand's words, and then means the first
+with those words that isn't done. Case, spacing and invisible characters don't matter. Join a name
+that looks like an option to its own, as in `--to=-milk`.
 
 A grid step takes a minute, and a change takes no time. The best journey has the fewest changes and
 then the fewest minutes, or the other way round with `--hurry`. Among equals, it has the fewest

@@ -5,7 +5,7 @@ import ./costs { Request }
 import ./errands { Errand }
 import ./grid { Point }
 import ./journey { Journey }
-import ./lines
+import ./lines { Line }
 import ./names
 import ./network { Network }
 import ./search
@@ -26,9 +26,9 @@ pub fn Refusal.message(self) -> Text {
   }
 }
 
-// Returns the positions in the whole list of the errands whose lines have these names.
+// Returns the positions in the whole list of the errands that these name.
 pub fn finished(typed_names: [Text], list: [Errand]) -> Set<Size> {
-  known = lines.of(list).map(line => line.name)
+  known = lines.of(list)
   done = Set.of(typed_names.map(typed => line_called(typed, known)))
   if done.size == list.size { fail Refusal.all_done }
   done
@@ -42,7 +42,7 @@ pub fn Enquiry.answer(self, map: Network, signs: Board) -> Plan {
   request = Request {
     from: station_called(@from else names.doormat, signs),
     to: station_called(@to else names.open_air, signs),
-    avoided: Set.of(@avoid.map(typed => line_called(typed, map.line_names()))),
+    avoided: Set.of(@avoid.map(typed => line_called(typed, map.lines))),
     in_hurry: @hurry,
     named: Set.of(signs.stations.map(station => station.at)),
   }
@@ -58,17 +58,21 @@ fn station_called(typed: Str, signs: Board) -> Point {
   signs.stations[index].at
 }
 
-fn line_called(typed: Str, known: [Text]) -> Size {
-  meant(typed, known) else fail Refusal.unknown_line(typed)
+// A line answers to its errand's words too, but any line's name comes first.
+fn line_called(typed: Str, known: [Line]) -> Size {
+  meant(typed, known.map(line => line.name))
+    else meant(typed, known.map(line => line.words))
+    else fail Refusal.unknown_line(typed)
 }
 
-// Spaces only count where two names differ by nothing else, as "Hair Cut" and "Haircut" do.
+// Spaces only count where two names differ by nothing else, as "Hair Cut" and "Haircut" do. Of
+// several that read the same, it's the first.
 fn meant(typed: Str, known: [Text]) -> Size? {
   wanted = names.look(errands.visible_words(typed).join(" "))
   looks = known.map(name => names.look(name))
   if looks.find(wanted) is some(index) { return index }
 
   letters = wanted.replace(" ", "")
-  unspaced = looks.map(look => look.replace(" ", ""))
-  if unspaced.count(name => name == letters) == 1 { unspaced.find(letters) } else { none }
+  alike = looks.filter(look => look.replace(" ", "") == letters)
+  if Set.of(alike).size == 1 { looks.find(alike[0]) } else { none }
 }

@@ -30,13 +30,32 @@ test "every station and every line answers to its own name" (line: Text) {
   map = network.build(list, Rules {})
   signs = stations.sign(map)
   for station in signs.stations { expect station_called(station.name, signs) == station.at }
-  for index, name in map.line_names() { expect line_called(name, map.line_names()) == index }
+  for index, name in map.line_names() { expect line_called(name, map.lines) == index }
 }
 
 test "any errand can be finished by its own words" (anything: Text) {
   words = "go to the {anything} before it shuts"
   list = errands.read_list("gym") + [errands.read("1. [ ] {words}") else panic("it has words")]
-  for typed in [words, " {words.upper_ascii()}\u{200d}", words.replace(" ", "")] {
+
+  // The space before the text stays, since the text may start with an accent.
+  respaced = "gotothe {anything}\tbe fore itshuts"
+  for typed in [words, " {words.upper_ascii()}\u{200d}", respaced] {
     expect finished([typed], list) == Set.of([1])
   }
+}
+
+test "spaces choose between errands' words as they do between names" {
+  list = errands.read_list("gym\nget a hair cut\nget a haircut\nring my mum\nring my mum")
+  expect finished(["get a haircut"], list) == Set.of([2])
+  expect finished(["ringmymum", "ring my mum"], list) == Set.of([3])
+  expect finished(["getahaircut"], list) fails :unknown_line(_)
+}
+
+test "a name comes first, even if it's spaced differently" {
+  expect finished(["pop corn"], errands.read_list("pop corn\npopcorn")) == Set.of([1])
+}
+
+test "part of an errand's words isn't enough, and its marks aren't part of them" {
+  typed = each("- [ ] call the dentist", "call the", "the dentist", "call a dentist", "")
+  expect finished([typed], errands.read_list("gym\n- [ ] call the dentist")) fails :unknown_line(_)
 }

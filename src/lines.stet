@@ -25,14 +25,17 @@ const notices: List<Text> = [
   "Your ticket remains valid indefinitely.",
 ]
 
-// `number` is the errand's position in the whole list.
-pub data Line { number: Size, name: Text, notice: Text }
+// `number` is the errand's position in the whole list, and `words` are the errand's own.
+pub data Line { number: Size, words: Text, name: Text, notice: Text }
 
 pub fn Line.color(self) -> Text { palette.line_color(@number) }
 
 pub fn of(errands: [Errand]) -> List<Line> {
   claim result.size == errands.size
-  claim every number, line in result { line.number == number }
+  claim every number, line in result {
+    line.number == number and line.words == errands[number].words
+  }
+
   claim every later in 0..result.size {
     every earlier in 0..later {
       names.look(result[earlier].name) != names.look(result[later].name)
@@ -43,6 +46,7 @@ pub fn of(errands: [Errand]) -> List<Line> {
   chosen = chosen_notices(line_names)
   List.filled_by(errands.size, number => Line {
     number,
+    words: errands[number].words,
     name: line_names[number],
     notice: chosen[number],
   })

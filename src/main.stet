@@ -20,7 +20,7 @@ data Options {
   forking: Dial = usual.forking,  // 0 to 10: more twigs on each weed
   curl: Dial = usual.curl,        // 0 to 10: how far each twig curls inward
   seed: Int = usual.seed,         // grow different weeds from the same words
-  done: List<Text>,               // let this line's weed blow away, and keep the rest
+  done: List<Text>,               // let this line's or errand's weed blow away, and keep the rest
   from: Text?,                    // plan the best journey from here (default: Doormat)
   to: Text?,                      // plan the best journey to here (default: Open Air)
   avoid: List<Text>,              // plan the best journey that doesn't ride this line
