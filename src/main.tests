@@ -216,6 +216,21 @@ test "an errand that fits keeps its last word" with scenarios {
 
 const five = "go to the post office\ncall the dentist\nbank\nbuy milk\ndry cleaning\n"
 
+test "--curl 10 draws more bends than --curl 7" with scenarios {
+  with_tool(() => {
+    expect run_command("--curl 10 -o curly.svg", input: five) == CommandResult {}
+    curly = scenarios.read_file("curly.svg") else panic("it was saved")
+    expect bends(curly) > bends(run_command("--curl 7", input: five).stdout)
+  })
+}
+
+// Counts the different curves in a map's twigs, by their control points.
+fn bends(svg: Str) -> Int {
+  drawn_lines(svg).sum(line => {
+    Set.of(line.split('Q').list()[1..].map(curve => curve.words().list()[..2].join(" "))).size
+  })
+}
+
 test "--directions prints the scenic journey, and what each leg passes" with scenarios {
   stdout = """
     Doormat to Open Air, with three changes
