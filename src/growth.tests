@@ -54,3 +54,26 @@ test "more forking or more wind is shaggier, and more curl makes longer twigs" {
   expect total(Rules { curl: 0 }, weed => weed.knots.size / weed.tips().size)
     < total(Rules { curl: 10 }, weed => weed.knots.size / weed.tips().size)
 }
+
+fn some_weeds(rules: Rules) -> List<Weed> {
+  List.filled_by(12, number => grow("errand {number}", rules))
+}
+
+test "no step of any dial is dead" {
+  set_time_limit(120s)
+  step = each(0..10)
+  expect some_weeds(Rules { forking: step }) != some_weeds(Rules { forking: step + 1 })
+  expect some_weeds(Rules { wind: step }) != some_weeds(Rules { wind: step + 1 })
+  expect some_weeds(Rules { curl: step }) != some_weeds(Rules { curl: step + 1 })
+}
+
+test "a curl of 0 to 5 grows the weeds that it always has" {
+  var shapes = ""
+  for curl in 0..=5 {
+    for weed in some_weeds(Rules { curl, forking: 2 * curl, wind: 10 - curl }) {
+      shapes.add("{weed.knots} {weed.parents}\n")
+    }
+  }
+
+  expect fnv.hash_32(shapes) == 1162601174
+}
