@@ -16,7 +16,8 @@
 5. Station names never overlap, and no two stations have the same name. Each is beside its own
    station or at the end of its thin line, can't be taken for another station's, and never covers
    a twig, a ring or the house.
-6. Twigs only run level, upright or at 45 degrees, and never go through the house or the ground.
+6. Twigs only run level, upright or at 45 degrees, and never go through the house or the ground. At
+   every `--curl`, no bend is sharper than 45 degrees.
 7. A stop's mark, a line's bar in the key and a leg's bar on the card have that line's color.
 8. A list of errands always gets a map, unless `--done` or the journey that's asked for is refused.
 9. A list draws the same map, byte for byte, with or without its list marks, headings and ticked
@@ -68,6 +69,9 @@
   such errands), pass another station (from about 25) or cross another name (from 50).
 - Stops are on tips and straight stretches, away from other stations' names and thin lines. A line
   that has no such place left for one of its three stops gets it at its roomiest point.
+- Each step of `--curl` above 5 coils another fifth of the boughs and twigs, as far as there's room.
+  Taken over many weeds it's curlier than the step below, though one weed may not be. Coils take up
+  room, so a curlier weed has slightly fewer twigs. The wind's strays are never coiled.
 - The wind blows from the right. A weed settles on the ground or in a hollow, and only perches on
   one other weed when it has no such place. Every weed can be reached from Doormat.
 - When an errand is finished, a weed that still rests on one earlier weed stays there, and so does

@@ -16,7 +16,7 @@ With no errands on the command line, it reads one from each line of standard inp
 |-|-|-|
 | `--wind 0..10` | 4 | Builds a steeper, more tangled heap, with more stray twigs |
 | `--forking 0..10` | 3 | Puts more twigs on each weed |
-| `--curl 0..10` | 5 | Curls the twigs further inward |
+| `--curl 0..10` | 5 | Curls the twigs further inward, and above 5 winds more and more of them into coils |
 | `--seed N` | 0 | Grows different weeds from the same words |
 | `-o FILE` | | Saves the map instead of printing it |
 | `--done LINE` | | Lets a finished errand's weed blow away, and may be repeated |
@@ -28,6 +28,7 @@ With no errands on the command line, it reads one from each line of standard inp
 
 It exits with 2 for a bad option, an empty list or input that can't be read as UTF-8, and with 1 if
 it can't write the map. A hundred errands take half a second, and a thousand about 25 seconds.
+With `--curl 10`, each hundred takes about a second more.
 
 ## Finishing an errand
 
@@ -185,6 +186,8 @@ only tested.
 - A line's name keeps its errand's last word, if it can reach it in 20 characters.
 - Names that differ only in case or invisible characters count as the same, and each keeps its own
   capitals.
+- Each step of `--curl` from 5 to 10 is curlier than the one below, taken over 150 weeds. That's
+  measured by test/curl.py.
 - A weed never touches itself, and has no bend sharper than 45 degrees.
 - Each line that's still to do is one errand, however it ends, and whether it's in an argument or on
   standard input.

@@ -1,5 +1,8 @@
 // Grows a tumbleweed from an errand's words. A few boughs spiral out from the root until they
 // reach the rim, follow it and curl back in. Twigs then sprout from them wherever there's room.
+//
+// A shoot runs out of room after about five curls. So past that, a higher `curl` has more of the
+// boughs and twigs wound into coils, each of which is fitted to the room that it has.
 
 import fnv
 import random
@@ -13,6 +16,8 @@ pub data Rules { forking: Dial = 3, curl: Dial = 5, wind: Dial = 4, seed: Int = 
 const max_radius = 10
 const stray_length = 1  // How far past the rim the wind may tease a twig.
 const seedlings = 4
+const last_plain_curl = 5  // Up to this `curl`, nothing is coiled.
+const longest_side = 3     // Of a coil, in steps.
 
 // No twig is farther than this from its weed's center, up, down or sideways.
 pub const max_reach = max_radius + stray_length
@@ -45,6 +50,7 @@ pub fn grow(words: Str, rules: Rules) -> Weed {
     root = Point { x: rng.between(-1, 1), y: rng.between(-1, 1) }
     var plant = Plant { weed: Weed(root, radius), rules, rng: random.new(rng.next()) }
     plant.grow_boughs()
+    plant.coil_boughs()
     plant.grow_twigs()
     plant.tease_strays()
     grown.push(plant.weed)
@@ -87,6 +93,13 @@ fn Plant.grow_boughs(edit self) {
   }
 }
 
+fn Plant.coil_boughs(edit self) {
+  // Coiling one bough renumbers the others' knots.
+  for at in @weed.tips().filter(tip => tip != 0).map(tip => @weed.knots[tip]) {
+    if @wants_coil() { @coil(@weed.knot_at(at), 1) }
+  }
+}
+
 // Offers each knot a twig on either side, including the knots of the twigs that this adds.
 fn Plant.grow_twigs(edit self) {
   var knot: Size = 1
@@ -95,7 +108,9 @@ fn Plant.grow_twigs(edit self) {
       if @is_beside_fork(knot) or @rng.below(10) >= @rules.forking { continue }
       heading = @heading_at(knot).turned(side)
       twig = @shoot(knot, heading, inward_hand(@weed.knots[knot], heading), @rng.between(2, 7))
+      size_before = @weed.knots.size
       @sprout(twig, if @rules.forking < 7 { 3 } else { 2 })
+      if @weed.knots.size > size_before and @wants_coil() { @coil(@weed.knots.size - 1, twig.hand) }
     }
 
     knot += 1
@@ -109,6 +124,63 @@ fn Plant.tease_strays(edit self) {
     stray = @shoot(knot, @heading_at(knot).turned(-1), 1, @rng.between(2, 3))
     @sprout(Shoot { ..stray, curls_left: 0, reach: stray.reach + stray_length }, 2)
   }
+}
+
+// Each step of `curl` above 5 coils another fifth of the shoots.
+fn Plant.wants_coil(edit self) -> Bool {
+  @rules.curl > last_plain_curl and @rng.between(last_plain_curl + 1, 10) <= @rules.curl
+}
+
+// Winds up the twig that ends at a tip, from whichever of its knots lets it turn the farthest. It's
+// left as it is if no coil turns farther.
+fn Plant.coil(edit self, tip: Size, hand: Int) {
+  twig = @weed.last_twig(tip)
+  headings = twig.map(knot => @heading_at(knot))
+  fork = @weed.knots[@weed.parents[twig[0]]]
+  @weed = @weed.without(twig)
+  size_before = @weed.knots.size
+  var best = copy headings, knot = @weed.knot_at(fork)
+  for step, heading in headings {
+    knot = @weed.extend(knot, heading)
+    way = headings[..step + 1] + @tightest_coil(@shoot(knot, heading, hand, 0))
+    if hand * turning(way) > hand * turning(best) { best = way }
+  }
+
+  @weed.cut_back(size_before)
+  knot = @weed.knot_at(fork)
+  for heading in best { knot = @weed.extend(knot, heading) }
+}
+
+// Returns the steps of the coil with the most bends that there's room for, and leaves the weed as
+// it was. The coil starts with a bend. It winds inward, so no side is longer than the last but one.
+fn Plant.tightest_coil(
+  edit self,
+  take shoot: Shoot,
+  last_but_one: Int = longest_side,
+  last: Int = longest_side,
+) -> List<Heading> {
+  size_before = @weed.knots.size
+  shoot.heading = shoot.heading.turned(shoot.hand)
+  var best = List<Heading>()
+  for side in 1..=last_but_one {
+    if not @has_room(shoot, shoot.heading) { break }
+    shoot.knot = @weed.extend(shoot.knot, shoot.heading)
+    way = List.filled(side, shoot.heading) + @tightest_coil(shoot, last_but_one: last, last: side)
+    if best.is_empty() or turning(way).abs() > turning(best).abs() { best = way }
+  }
+
+  @weed.cut_back(size_before)
+  best
+}
+
+// How far these steps turn counterclockwise, in eighths of a circle.
+fn turning(way: [Heading]) -> Int {
+  var eighths = 0
+  for step in 1..way.size {
+    eighths += (Int(way[step]) - Int(way[step - 1]) + 4).floor_mod(8) - 4
+  }
+
+  eighths
 }
 
 fn Plant.heading_at(self, knot: Size) -> Heading {

@@ -120,6 +120,27 @@ pub fn Weed.tips(self) -> List<Size> {
   found
 }
 
+// Returns the knots on the way to a tip that come after the last fork, or else after the root.
+pub fn Weed.last_twig(self, tip: Size) -> List<Size> {
+  way = @route(0, tip)
+  fork = way.find_last_where(knot => @neighbors(knot).size > 2) else 0
+  copy way[fork + 1..]
+}
+
+// Returns the weed with a twig taken off, which renumbers the later knots. No other twig may branch
+// from that one.
+pub fn Weed.without(self, twig: [Size]) -> Weed {
+  var rest = copy self
+  rest.cut_back(1)
+  for knot in 1..@knots.size {
+    if twig.has(knot) { continue }
+    from = @knots[@parents[knot]]
+    _ = rest.extend(rest.knot_at(from), grid.heading_between(from, @knots[knot]))
+  }
+
+  rest
+}
+
 // Returns the way from the root to each other tip. Together they cover every step.
 pub fn Weed.strokes(self) -> List<List<Point>> {
   @tips().filter(tip => tip != 0).map(tip => @route(0, tip).map(knot => @knots[knot]))

@@ -11,6 +11,8 @@ expect forked.route(3, 0) == [3, 1, 0]
 expect forked.route(1, 1) == [1]
 expect forked.neighbors(1) == [0, 2, 3]
 expect forked.tips() == [0, 2, 3]
+expect forked.last_twig(2) == [2] and forked.without([2]).last_twig(2) == [1, 2]
+expect forked.without([2]).knots == [forked.knots[0], forked.knots[1], forked.knots[3]]
 expect forked.strokes().map(stroke => stroke.size) == [3, 3]
 expect Set.of(forked.tumbles().map(tumble => tumble.knots)).size == 8
 expect forked.moved(Point { x: 3, y: 4 }).knots[0] == Point { x: 3, y: 3 }
