@@ -1,5 +1,9 @@
 # Reviews
 
+The three bugs below have since been fixed. The owner has also had lines end as the first review's
+question 6 and the second's question 3 suggest, let `--done` take an errand's words, and had a name
+keep its errand's last word. The rest of what the reviews asked about stays as it is.
+
 ## 2027-01-07, of 2b2b35c
 
 **Tried**
