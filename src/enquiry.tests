@@ -30,7 +30,7 @@ test "every station and every line answers to its own name" (line: Text) {
   map = network.build(list, Rules {})
   signs = stations.sign(map)
   for station in signs.stations { expect station_called(station.name, signs) == station.at }
-  for index, name in map.line_names() { expect line_called(name, map.lines) == index }
+  for index, known in map.lines { expect line_called(known.name, map.lines) == index }
 }
 
 test "any errand can be finished by its own words" (anything: Text) {

@@ -25,8 +25,6 @@ pub data Network {
 
 pub fn Network.open_air(self) -> Point { @scenic.end() }
 
-pub fn Network.line_names(self) -> List<Text> { @lines.map(line => line.name) }
-
 // `done` has the positions in the list of the errands that are finished.
 pub fn build(errands: [Errand], rules: Rules, done: Set<Size> = Set()) -> Network {
   require done.all(number => number < errands.size) and done.size < errands.size

@@ -18,6 +18,8 @@ test "every line has its three stops, and every change has a name" (count: Count
   expect Set.of(signs.stations.map(station => station.at)).size == signs.stations.size
 }
 
+fn Network.line_names(self) -> List<Text> { @lines.map(line => line.name) }
+
 fn network_for(lines: [Str], rules: Rules) -> Network {
   network.build(lines.map(line => errands.read(line) else panic("it has words")), rules)
 }
