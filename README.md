@@ -117,6 +117,14 @@ Anything else is part of the errand, as in `10 Downing Street`, `-5 degrees` and
 argument that would be taken for an option, such as `-milk` or a `-` and then a tab, goes after
 `--`.
 
+## Limits
+
+- An errand that starts with `-o` is taken for that option, unless it comes after `--`. So
+  `out/doormat gym "-order cake"` saves a map in a file called `rder cake`.
+- A line's name has room for 20 characters. If its first word is longer than that, the word is cut
+  short with "…".
+- Stacked accents, as on `Ỗ`, may be clipped at the top of a name. Single accents fit.
+
 ## How sure it is
 
 The proofs are about the map's layout, and hold for every map that gets drawn. They stop where the
