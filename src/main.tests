@@ -37,14 +37,17 @@ test "mistakes are refused" with scenarios {
     }
 
     too_windy = run_command("bank --wind 11")
-    expect too_windy.exit_code == 2 and too_windy.stderr.contains("0 to 10")
+    expect too_windy.exit_code == 2
+      and too_windy.stdout == ""
+      and too_windy.stderr.contains("0 to 10")
   })
 }
 
 test "an errand that isn't UTF-8 is refused, wherever it comes from" with scenarios {
   latin_1 = concat(["caf", [u8(0xe9)], "s"])
   with_tool(() => {
-    expect run_command("", input: latin_1).exit_code == 2
+    expect run_command("", input: latin_1)
+      == CommandResult { exit_code: 2, stderr: "doormat: \"-\": it isn't UTF-8 text\n" }
     expect run_command("bank {system.decode_file_name(latin_1)}")
       == CommandResult { exit_code: 2, stderr: "doormat: an errand isn't UTF-8 text\n" }
   })
@@ -576,5 +579,86 @@ test "when every errand is done, the door is clear" with scenarios {
     }
 
     expect scenarios.read_file("map.svg") == "yesterday"
+  })
+}
+
+// Expects the command to print just these directions, given with no line feed after the last.
+fn expect_directions(arguments: Str, input: Str, directions: Str) {
+  expect run_command("--directions {arguments}", input: input)
+    == CommandResult { stdout: "{directions}\n" }
+}
+
+test "an errand that looks like an option goes after --, and a long word is cut" with scenarios {
+  directions = """
+    Doormat to Open Air, with no changes
+    From Doormat, take the -supercalifragilist… line.
+      28 minutes, through -supercalifragilist… Eventually.
+    Alight at Open Air. Allow 28 minutes, on six legs.
+    """
+  with_tool(() => expect_directions("-- -supercalifragilisticexpialidocious", "", directions))
+}
+
+test "the dials and the seed work together" with scenarios {
+  dials = "--wind 9 --forking 8 --curl 8 --seed -7"
+  directions = """
+    Doormat to Open Air, with three changes
+    From Doormat, take the Post Office line.
+      36 minutes, through Post Office Someday.
+    At Dither Cross, change to the Gym line.
+      11 minutes, non-stop.
+    At Kettle Circus, change to the Vet line.
+      22 minutes, through Dawdle Junction.
+    At Biscuit Green, change to the Tax Return line.
+      47 minutes, through Blanket Cross.
+    Alight at Open Air. Allow 116 minutes, on six legs.
+    """
+  with_tool(() => expect_directions(dials, "post office\nvet\ngym\ntax return\n", directions))
+}
+
+test "what's left may take more than three changes to climb" with scenarios {
+  asked = "milk council insurance school tax bread passport --done milk"
+  directions = """
+    Doormat to Open Air, with 4 changes
+    From Doormat, take the Council line.
+      18 minutes, through Council Parkway.
+    At Dither Cross, change to the Insurance line.
+      28 minutes, through Insurance Later On, Insurance In Spring.
+    At Kettle Circus, change to the Bread line.
+      24 minutes, through Linger Junction, Cushion Park.
+    At Biscuit Green, change to the School line.
+      11 minutes, through School Presently.
+    At Slipper Corner, change to the Passport line.
+      32 minutes, through Passport If Dry.
+    Alight at Open Air. Allow 113 minutes, on six legs.
+    """
+  with_tool(() => expect_directions(asked, "", directions))
+}
+
+test "--avoid closes the line that it names, when an earlier errand is done" with scenarios {
+  asked = "--done vet --avoid haircut --from Bank --to Chemist"
+  directions = """
+    Bank to Chemist, with two changes
+    From Bank, take the Bank line.
+      26 minutes, through Bank Someday, Dither Cross, Blanket Cross, Bank In Theory.
+    At Slipper Corner, change to the Gym line.
+      14 minutes, through Potter Circus.
+    At Biscuit Green, change to the Chemist line.
+      12 minutes, non-stop.
+    Alight at Chemist. Allow 52 minutes, on six legs.
+    """
+  with_tool(
+    () => expect_directions(asked, "bank\nvet\ngym\nlibrary\nhaircut\nchemist\n", directions)
+  )
+}
+
+test "each refusal has its exit code, and its own words" with scenarios {
+  (asked, exit_code, reason) = each(
+    ("--done getahaircut", 2, "there's no line called \"getahaircut\" on this map"),
+    ("bank vet --from 'open air'", 2, "the journey starts and ends at the same place"),
+    ("bank --directions -o nowhere/map.svg", 1, "\"nowhere/map.svg\": no such file or folder"),
+  )
+  with_tool(() => {
+    expect run_command(asked, input: "gym\nget a hair cut\nget a haircut\n")
+      == CommandResult { exit_code, stderr: "doormat: {reason}\n" }
   })
 }
