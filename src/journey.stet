@@ -1,6 +1,6 @@
 // The beetle's way from one station to another, and what makes it one that a finger could trace.
 
-import ./grid { Heading, Point }
+import ./grid { Point }
 import ./interchanges { Interchange }
 import ./weed { Weed }
 

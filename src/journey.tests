@@ -1,14 +1,10 @@
-fn point(x: Int, y: Int) -> Point { Point { x, y } }
+import ./samples { twig }
 
-fn twig(root: Point, heading: Heading) -> Weed {
-  var weed = Weed(root, 1)
-  for knot in 0..2 { _ = weed.extend(knot, heading) }
-  weed
-}
+fn point(x: Int, y: Int) -> Point { Point { x, y } }
 
 // A level line, with an upright one that crosses it at (1, 1).
 fn traces(legs: [Leg]) -> Bool {
-  weeds = [twig(point(0, 1), :east), twig(point(1, 0), :north)]
+  weeds = [twig(0, 1, [:east, :east]), twig(1, 0, [:north, :north])]
   Journey { legs }.is_traceable(point(0, 1), weeds, interchanges.find(weeds))
 }
 

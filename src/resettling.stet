@@ -3,7 +3,8 @@
 // A weed is firm if it rests where it is, and can be reached from the door. The others are loose.
 // The earliest loose weed lands again, where it makes the most of the others firm, and so on.
 
-import ./grid { Point }
+import ./contact { Ball, Twigs }
+import ./grid
 import ./growth { Dial }
 import ./heap { Heap }
 import ./interchanges { Interchange }
@@ -62,7 +63,7 @@ fn meets_a_weed(touches: [Touch]) -> Bool { touches.any(touch => touch.support i
 // What a loose weed lands among. The weeds before it are all firm.
 type Move { is_first: Bool, earlier: Site, firm: Site, loose: List<Loose> }
 
-data Loose { site: Site, center: Point, is_resting: Bool }
+data Loose { twigs: Twigs, ball: Ball, is_resting: Bool }
 
 fn Move.new(weeds: [Weed], footings: [Footing], index: Size) -> Move {
   earlier = Site(weeds[..index])
@@ -71,10 +72,9 @@ fn Move.new(weeds: [Weed], footings: [Footing], index: Size) -> Move {
     if footings[later] == :firm {
       firm.add(weeds[later])
     } else {
-      site = Site(weeds[later..later + 1])
       loose.push(Loose {
-        site,
-        center: weeds[later].center,
+        twigs: Twigs(weeds[later]),
+        ball: Ball(weeds[later]),
         is_resting: footings[later] == :cut_off,
       })
     }
@@ -135,16 +135,11 @@ fn Move.can_land(self, moved: Weed, may_rely_on_later: Bool) -> Bool {
 
 // Returns 1 if the moved weed would make this one firm, and -1 if it would knock it off its rest.
 fn Loose.help_from(self, moved: Weed) -> Int {
-  if not growth.are_within_reach(@center, moved.center) { return 0 }
-  if not @site.has_room_for(moved) {
-    return if @is_resting { -1 } else { 0 }
-  }
-
-  is_saved = @site.touches(moved).any(touch => {
-    touch.support is :weed(_) and (@is_resting or touch.at.y < @center.y)
-  })
-
-  if is_saved { 1 } else { 0 }
+  if not growth.are_within_reach(@ball.center, moved.center) { return 0 }
+  harm = if @is_resting { -1 } else { 0 }
+  if not Ball(moved).fits_among([@ball]) { return harm }
+  meetings = @twigs.meetings(moved) else return harm
+  if meetings.any(at => @is_resting or at.y < @ball.center.y) { 1 } else { 0 }
 }
 
 // A later move can take away the need for earlier ones. The weeds that can go back alone do so

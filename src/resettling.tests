@@ -1,3 +1,4 @@
+import ./grid { Point }
 import ./growth { Rules }
 import ./house
 import ./samples { Count, heap_of }

@@ -1,10 +1,12 @@
-// Heaps and networks for other modules' tests.
+// Weeds, heaps and networks for other modules' tests.
 
 import ./errands { Errand }
+import ./grid { Heading, Point }
 import ./growth { Rules }
 import ./heap { Heap }
 import ./network { Network }
 import ./settling
+import ./weed { Weed }
 
 pub type Count = Int where 1 <= it <= 9
 
@@ -17,4 +19,11 @@ pub fn network_of(count: Int, rules: Rules) -> Network {
   list =
     List.filled_by(count, number => Errand { words: "errand {number}", place: "Shop {number}" })
   network.build(list, rules)
+}
+
+// A weed with no forks, which takes these steps from its root at (x, y). Its center is the origin.
+pub fn twig(x: Int, y: Int, headings: [Heading]) -> Weed {
+  var weed = Weed(Point { x, y }, 1)
+  for knot, heading in headings { _ = weed.extend(knot, heading) }
+  weed
 }

@@ -1,7 +1,7 @@
 import random
 import ./grid { Heading, Point }
 import ./growth { Rules }
-import ./samples { heap_of }
+import ./samples { heap_of, twig }
 
 // The ticket's order, which owes nothing to `Cost`. The least is the best.
 fn rank(legs: [Leg], request: Request) -> List<Int> {
@@ -68,12 +68,6 @@ type Few = Int where 1 <= it <= 5
 
 test "on a heap, no journey is better, and none is missed" (count: Few, rules: Rules, seed: u64) {
   expect_best_at_random(heap_of(count, rules).weeds, seed)
-}
-
-fn twig(x: Int, y: Int, headings: [Heading]) -> Weed {
-  var weed = Weed(Point { x, y }, 1)
-  for knot, heading in headings { _ = weed.extend(knot, heading) }
-  weed
 }
 
 test "on a grid of streets, where many journeys tie, none is better or missed" (seed: u64) {

@@ -4,7 +4,8 @@
 // neighbors'. Of the places where it could land, it takes the one that gravity and the wind like
 // best, among those where it's propped on both sides and its twigs meet the others cleanly.
 
-import ./grid { Point }
+import ./contact { Ball, deepest_tangle }
+import ./grid { Heading, Point }
 import ./growth { Dial }
 import ./heap { Heap }
 import ./house
@@ -15,9 +16,7 @@ import ./weed { Weed, has_same_shape }
 // cleanly.
 const springiness = 10
 
-const deepest_tangle = 5  // How far one weed's rim may be pressed into another's.
-
-// Some weeds, with what's needed to look up their twigs by position.
+// The heap that a weed lands on, with what's needed to look up its twigs by position.
 pub type Site {
   weeds: List<Weed> = [],
   balls: List<Ball> = [],
@@ -27,8 +26,6 @@ pub type Site {
 }
   claim every at, owner in @owners { owner < @weeds.size and @weeds[owner].knots.has(at) }
   claim every settled in @weeds { weed.has_every_middle(settled, @middles) }
-
-data Ball { center: Point, radius: Int }
 
 pub data Landing { tumble: Size, center: Point, cost: Int }
 
@@ -69,7 +66,7 @@ pub fn Site.add(edit self, take weed: Weed) {
     if @owners.has(at) { @meetings.add(at) } else { @owners[at] = @weeds.size }
   }
 
-  @balls.push(Ball { center: weed.center, radius: weed.radius })
+  @balls.push(Ball(weed))
   @middles.extend(weed.middles())
   @weeds.push(weed)
 }
@@ -111,7 +108,7 @@ pub fn Site.landings(self, tumbles: [Weed], wind: Dial) -> List<Landing> {
       for y in [floor]
           + List.filled_by(springiness, lift => on_heap + lift).filter(y => y > floor) {
         center = Point { x, y }
-        depth = tangle_depth(nearby, Ball { center, radius })
+        depth = Ball { center, radius }.tangle_depth(nearby)
         if depth <= deepest_tangle {
           found.push(Landing { tumble, center, cost: cost(center, depth, wind) })
         }
@@ -127,18 +124,6 @@ pub fn Site.landings(self, tumbles: [Weed], wind: Dial) -> List<Landing> {
 // drives the weeds deeper into each other.
 fn cost(center: Point, depth: Int, wind: Dial) -> Int {
   10 * center.y + (2 + wind) * center.x + 30 * max(depth - 1 - wind / 3, 0)
-}
-
-// How far a ball is pressed into the others.
-fn tangle_depth(others: [Ball], ball: Ball) -> Int {
-  var depth = 0
-  for other in others {
-    reach = ball.radius + other.radius
-    squared_distance = ball.center.squared_distance(other.center)
-    if squared_distance < reach * reach { depth = max(depth, reach - squared_distance.isqrt()) }
-  }
-
-  depth
 }
 
 // How high a weed's center is when it's dropped at x, and sinks as far as it can into the others.
@@ -237,19 +222,16 @@ fn Site.joins_heap(self, weed: Weed, touches: [Touch]) -> Bool {
 pub fn Site.meets_cleanly(self, weed: Weed) -> Bool {
   if @crosses_a_twig(weed) { return false }
   meetings = weed.knots.filter(at => @owners.has(at))
-  meetings.all(at => {
-    is_crowded = grid.Heading.all.any(heading => {
-      @meetings.has(at.step(heading)) or meetings.has(at.step(heading))
-    })
+  contact.have_room_for_rings(meetings) and not meetings.any(at => @is_near_a_ring(at))
+}
 
-    at.y > 0 and not @meetings.has(at) and not is_crowded
-  })
+fn Site.is_near_a_ring(self, at: Point) -> Bool {
+  @meetings.has(at) or Heading.all.any(heading => @meetings.has(at.step(heading)))
 }
 
 // Whether a weed could be put among these, without pressing too far into any.
 pub fn Site.has_room_for(self, weed: Weed) -> Bool {
-  tangle_depth(@balls, Ball { center: weed.center, radius: weed.radius }) <= deepest_tangle
-    and @meets_cleanly(weed)
+  Ball(weed).fits_among(@balls) and @meets_cleanly(weed)
 }
 
 fn Site.crosses_a_twig(self, moved: Weed) -> Bool {

@@ -5,9 +5,10 @@
 // the new one if that leads to no heap at all. So a weed that's left in its new spot couldn't go
 // back, whichever later weeds went with it.
 
+import ./contact { Twigs }
 import ./growth
 import ./heap
-import ./settling { Site, is_held_up }
+import ./settling { Site }
 import ./weed { Weed }
 
 // Somewhere that a weed might lie. `neighbors` and `props` have the numbers of other spots.
@@ -43,20 +44,20 @@ pub fn group(weeds: [Weed], homes: [Weed]) -> List<Size> {
 
 // Returns the new spot's number. Earlier weeds' spots have to be added first.
 fn Spots.add(edit self, owner: Size, weed: Weed) -> Size {
-  site = Site([weed])
+  twigs = Twigs(weed)
   number = @all.size
-  var spot = Spot { owner, weed, is_on_floor: is_held_up(weed, Site([]).touches(weed)) }
+  var spot = Spot { owner, weed, is_on_floor: contact.is_on_floor(weed) }
   for earlier in 0..number {
     edit other = @all[earlier]
     if other.owner == owner or not growth.are_within_reach(weed.center, other.weed.center) {
       continue
     }
 
-    meetings = site.touches(other.weed).filter(touch => touch.support is :weed(_))
-    if meetings.is_empty() or not site.meets_cleanly(other.weed) { continue }
+    meetings = twigs.meetings(other.weed) else continue
+    if meetings.is_empty() { continue }
     other.neighbors.push(number)
     spot.neighbors.push(earlier)
-    if is_held_up(weed, meetings) { spot.props.push(earlier) }
+    if meetings.any(at => at.y < weed.center.y) { spot.props.push(earlier) }
   }
 
   @all.push(spot)
