@@ -8,8 +8,8 @@ test "a weed is on the floor if it touches the ground or the roof below its cent
   expect is_on_floor(stalk.moved(Point { x: -7, y: 21 }))
   expect not is_on_floor(stalk.moved(Point { x: 5, y: 2 }))
 
-  // The eaves are beside it.
-  expect not is_on_floor(twig(0, 0, level).moved(Point { x: 0, y: 13 }))  // Level with the eaves.
+  // This one touches the eaves, but level with its center.
+  expect not is_on_floor(twig(0, 0, level).moved(Point { x: 0, y: 13 }))
 }
 
 test "two weeds meet at the knots that they share" {

@@ -1,15 +1,15 @@
 // Makes a heap again from the weeds that are left when some have blown away.
 //
-// A weed is firm if it rests where it is, and can be reached from the door. The others are loose.
-// The earliest loose weed lands again, where it makes the most of the others firm, and so on.
+// The weeds whose footing isn't firm are loose. The earliest loose weed lands again, where it makes
+// the most of the others firm, and so on. Then those that needn't have moved are put back.
 
 import ./contact { Ball, Twigs }
+import ./footing { Footing }
 import ./grid
 import ./growth { Dial }
 import ./heap { Heap }
-import ./interchanges { Interchange }
+import ./putting_back
 import ./settling { Site, Touch, is_held_up }
-import ./staying
 import ./weed { Weed, has_same_shape }
 
 // `left` has the weeds where they lay in the whole heap, in the order that they blew in.
@@ -22,40 +22,14 @@ pub fn resettle(left: [Weed], wind: Dial) -> Heap {
 
   var weeds = copy left, has_moved = Set<Size>()
   loop {
-    footings = survey(weeds)
-    loose = footings.find_where(footing => footing != :firm) else break
+    footings = footing.of_each(weeds)
+    loose = footings.find_where(found => found != :firm) else break
     weeds[loose] = Move(weeds, footings, loose).best_place(weeds[loose], has_moved.has(loose), wind)
     has_moved.add(loose)
   }
 
-  put_back(edit weeds, left)
+  putting_back.put_back(edit weeds, left)
   heap.checked(weeds) else panic("firm weeds make a heap")
-}
-
-// A weed that's adrift has nothing under it, or has had another land across its twigs.
-type Footing = firm | cut_off | adrift
-
-fn survey(weeds: [Weed]) -> List<Footing> {
-  var footings = List.filled(weeds.size, Footing.adrift)
-  var site = Site([]), resting = List<Size>(), places = List<Interchange>()
-  for upper, weed in weeds {
-    touches = site.touches(weed)
-    if not is_held_up(weed, touches) or not site.meets_cleanly(weed) { continue }
-    for touch in touches {
-      :weed(other) = touch.support else continue
-      places.push(Interchange { at: touch.at, lower: resting[other], upper })
-    }
-
-    footings[upper] = :cut_off
-    resting.push(upper)
-    site.add(weed)
-  }
-
-  if heap.blocks_door(weeds[0]) {
-    for index in interchanges.reachable(places) { footings[index] = :firm }
-  }
-
-  footings
 }
 
 fn meets_a_weed(touches: [Touch]) -> Bool { touches.any(touch => touch.support is :weed(_)) }
@@ -140,34 +114,4 @@ fn Loose.help_from(self, moved: Weed) -> Int {
   if not Ball(moved).fits_among([@ball]) { return harm }
   meetings = @twigs.meetings(moved) else return harm
   if meetings.any(at => @is_resting or at.y < @ball.center.y) { 1 } else { 0 }
-}
-
-// A later move can take away the need for earlier ones. The weeds that can go back alone do so
-// first, and then those that can only go together.
-fn put_back(edit weeds: List<Weed>, left: [Weed]) {
-  proved require weeds.size == left.size
-  proved require every index, weed in left { has_same_shape(weeds[index], weed) }
-  claim weeds.size == left.size
-  claim every index, weed in left { has_same_shape(weeds[index], weed) }
-
-  while needless_move(weeds, left) is some(index) { weeds[index] = left[index] }
-  for index in staying.group(weeds, left) { weeds[index] = left[index] }
-}
-
-fn needless_move(weeds: [Weed], left: [Weed]) -> Size? {
-  var earlier = Site([])
-  for index, home in left {
-    // A survey is slow, and most weeds that moved have nothing under their old place.
-    if weeds[index] != home
-        and is_held_up(home, earlier.touches(home))
-        and earlier.meets_cleanly(home) {
-      var trial = copy weeds
-      trial[index] = home
-      if survey(trial).all(footing => footing == :firm) { return index }
-    }
-
-    earlier.add(weeds[index])
-  }
-
-  none
 }

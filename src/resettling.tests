@@ -3,7 +3,7 @@ import ./growth { Rules }
 import ./house
 import ./samples { Count, heap_of }
 
-// The rules of a heap, from NOTES.md. It owes nothing to `survey` or to `heap.checked`.
+// The rules of a heap, from NOTES.md. It owes nothing to `footing.of_each` or to `heap.checked`.
 fn is_sound(weeds: [Weed]) -> Bool { is_sound_so_far(weeds) and is_in_one_piece(weeds) }
 
 // The rules that no later weed could mend.
@@ -97,7 +97,7 @@ test "wherever the weeds were moved to, every group that can go back does" (
   if left.is_empty() { return }
   moved = settling.pile_up(left.map(weed => centered(weed)), other_wind).weeds
   var weeds = copy moved
-  put_back(edit weeds, left)
+  putting_back.put_back(edit weeds, left)
   expect is_sound(weeds) and groups_that_could_stay(weeds, left) == []
   for index, weed in weeds { expect weed == left[index] or weed == moved[index] }
 }
@@ -148,4 +148,10 @@ test "five weeds that can only stay together all stay" {
   list = "stamps windows piano florist boiler plumber ironing laundry optician dentist tax"
     + " passport lawn tyres haircut recycling"
   expect moved_by_finishing(list, ["stamps", "ironing"]) == ["windows", "plumber"]
+}
+
+// Cobbler and School could go back together, if Florist didn't.
+test "a weed that can go back alone does, before a group with an earlier weed" {
+  list = "plumber bread bank stamps cobbler florist hedge school"
+  expect moved_by_finishing(list, ["plumber", "bread"]) == ["bank", "cobbler", "school"]
 }
