@@ -2,7 +2,7 @@
 
 import ./board { Board }
 import ./costs { Request }
-import ./errands { Errand }
+import ./errands { Errand, ErrandNumber }
 import ./grid { Point }
 import ./journey { Journey }
 import ./lines { Line }
@@ -26,10 +26,10 @@ pub fn Refusal.message(self) -> Text {
   }
 }
 
-// Returns the positions in the whole list of the errands that these name.
-pub fn finished(typed_names: [Text], list: [Errand]) -> Set<Size> {
+// Returns the errands that these name.
+pub fn finished(typed_names: [Text], list: [Errand]) -> Set<ErrandNumber> {
   known = lines.of(list)
-  done = Set.of(typed_names.map(typed => line_called(typed, known)))
+  done = Set.of(typed_names.map(typed => line_called(typed, known).errand))
   if done.size == list.size { fail Refusal.all_done }
   done
 }
@@ -42,7 +42,7 @@ pub fn Enquiry.answer(self, map: Network, signs: Board) -> Plan {
   request = Request {
     from: station_called(@from else names.doormat, signs),
     to: station_called(@to else names.open_air, signs),
-    avoided: Set.of(@avoid.map(typed => line_called(typed, map.lines))),
+    avoided: Set.of(@avoid.map(typed => map.position_of(line_called(typed, map.lines).errand))),
     in_hurry: @hurry,
     named: Set.of(signs.stations.map(station => station.at)),
   }
@@ -59,10 +59,11 @@ fn station_called(typed: Str, signs: Board) -> Point {
 }
 
 // A line answers to its errand's words too, but any line's name comes first.
-fn line_called(typed: Str, known: [Line]) -> Size {
-  meant(typed, known.map(line => line.name))
+fn line_called(typed: Str, known: [Line]) -> Line {
+  index = meant(typed, known.map(line => line.name))
     else meant(typed, known.map(line => line.words))
     else fail Refusal.unknown_line(typed)
+  known[index]
 }
 
 // Spaces only count where two names differ by nothing else, as "Hair Cut" and "Haircut" do. Of

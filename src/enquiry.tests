@@ -30,7 +30,9 @@ test "every station and every line answers to its own name" (line: Text) {
   map = network.build(list, Rules {})
   signs = stations.sign(map)
   for station in signs.stations { expect station_called(station.name, signs) == station.at }
-  for index, known in map.lines { expect line_called(known.name, map.lines) == index }
+  for index, known in map.lines {
+    expect map.position_of(line_called(known.name, map.lines).errand) == index
+  }
 }
 
 test "any errand can be finished by its own words" (anything: Text) {
@@ -40,19 +42,19 @@ test "any errand can be finished by its own words" (anything: Text) {
   // The space before the text stays, since the text may start with an accent.
   respaced = "gotothe {anything}\tbe fore itshuts"
   for typed in [words, " {words.upper_ascii()}\u{200d}", respaced] {
-    expect finished([typed], list) == Set.of([1])
+    expect finished([typed], list) == Set.of([ErrandNumber(1)])
   }
 }
 
 test "spaces choose between errands' words as they do between names" {
   list = errands.read_list("gym\nget a hair cut\nget a haircut\nring my mum\nring my mum")
-  expect finished(["get a haircut"], list) == Set.of([2])
-  expect finished(["ringmymum", "ring my mum"], list) == Set.of([3])
+  expect finished(["get a haircut"], list) == Set.of([ErrandNumber(2)])
+  expect finished(["ringmymum", "ring my mum"], list) == Set.of([ErrandNumber(3)])
   expect finished(["getahaircut"], list) fails :unknown_line(_)
 }
 
 test "a name comes first, even if it's spaced differently" {
-  expect finished(["pop corn"], errands.read_list("pop corn\npopcorn")) == Set.of([1])
+  expect finished(["pop corn"], errands.read_list("pop corn\npopcorn")) == Set.of([ErrandNumber(1)])
 }
 
 test "part of an errand's words isn't enough, and its marks aren't part of them" {

@@ -6,6 +6,11 @@ import ./checklist
 // `words` seeds the weed, and `place` names its line and its stops.
 pub data Errand { words: Text, place: Text }
 
+// An errand's position in the whole list, which `--done` doesn't change. It has a type of its own
+// so that it can't be taken for a line's position on the map, though they're equal if nothing is
+// done.
+pub type ErrandNumber = distinct Int where it >= 0
+
 const longest_place = 20  // In characters. A longer name wouldn't fit among the twigs.
 
 // Words that get an errand going, but aren't the name of anywhere.

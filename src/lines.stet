@@ -1,7 +1,7 @@
 // What each errand's line is known by. It all comes from the whole list, and not from the heap.
 
 import fnv
-import ./errands { Errand }
+import ./errands { Errand, ErrandNumber }
 import ./names
 import ./palette
 
@@ -25,15 +25,15 @@ const notices: List<Text> = [
   "Your ticket remains valid indefinitely.",
 ]
 
-// `number` is the errand's position in the whole list, and `words` are the errand's own.
-pub data Line { number: Size, words: Text, name: Text, notice: Text }
+// `words` are the errand's own.
+pub data Line { errand: ErrandNumber, words: Text, name: Text, notice: Text }
 
-pub fn Line.color(self) -> Text { palette.line_color(@number) }
+pub fn Line.color(self) -> Text { palette.line_color(@errand) }
 
 pub fn of(errands: [Errand]) -> List<Line> {
   claim result.size == errands.size
   claim every number, line in result {
-    line.number == number and line.words == errands[number].words
+    Int(line.errand) == number and line.words == errands[number].words
   }
 
   claim every later in 0..result.size {
@@ -45,20 +45,18 @@ pub fn of(errands: [Errand]) -> List<Line> {
   line_names = names.lines(errands.map(errand => errand.place))
   chosen = chosen_notices(line_names)
   List.filled_by(errands.size, number => Line {
-    number,
+    errand: ErrandNumber(number),
     words: errands[number].words,
     name: line_names[number],
     notice: chosen[number],
   })
 }
 
-// `done` has the positions in the list of the errands that are finished.
-pub fn unfinished(errands: [Errand], done: Set<Size>) -> List<Line> {
-  claim result == of(errands).filter(line => not done.has(line.number))
-  claim every line in result { line.number < errands.size }
-  claim if done.is_empty() { result.size == errands.size }
-  claim if result.size == errands.size {
-    every index, line in result { line.number == index }
+pub fn unfinished(errands: [Errand], done: Set<ErrandNumber>) -> List<Line> {
+  claim result == of(errands).filter(line => not done.has(line.errand))
+  claim every line in result { Int(line.errand) < errands.size }
+  claim if done.is_empty() {
+    result.size == errands.size and every index, line in result { Int(line.errand) == index }
   }
 
   claim every later in 0..result.size {
@@ -67,7 +65,7 @@ pub fn unfinished(errands: [Errand], done: Set<Size>) -> List<Line> {
     }
   }
 
-  of(errands).filter(line => not done.has(line.number))
+  of(errands).filter(line => not done.has(line.errand))
 }
 
 // A line's name chooses its notice, but none is repeated until all have been used.

@@ -1,6 +1,7 @@
 // What the stations are called.
 
 import unicode
+import ./errands { ErrandNumber }
 
 pub const doormat = "Doormat"
 pub const open_air = "Open Air"
@@ -18,12 +19,12 @@ const distractions: List<Text> = [
 const crossings: List<Text> = ["Cross", "Circus", "Green", "Corner", "Park", "Junction", "End"]
 
 // Every line stops at its errand, then at Tomorrow and Eventually, and then at its own excuses.
-pub fn stop(place: Str, line: Size, number: Size) -> Text {
+pub fn stop(place: Str, errand: ErrandNumber, number: Size) -> Text {
   match number {
     0 => place
     1 => "{place} Tomorrow"
     2 => "{place} Eventually"
-    else => "{place} {excuses[(line * 3 + number - 3) % excuses.size]}"
+    else => "{place} {excuses[(Int(errand) * 3 + number - 3) % excuses.size]}"
   }
 }
 

@@ -1,6 +1,9 @@
 // The heap, seen as a transit network. Line n runs along weed n.
+//
+// Wherever a number stands for a line, as in a leg, a stop or an interchange, it's that n. A line's
+// errand has an `ErrandNumber`, which is larger if an earlier errand is done.
 
-import ./errands { Errand }
+import ./errands { Errand, ErrandNumber }
 import ./grid { Heading, Point }
 import ./growth { Dial, Rules }
 import ./heap { Heap }
@@ -25,23 +28,27 @@ pub data Network {
 
 pub fn Network.open_air(self) -> Point { @scenic.end() }
 
-// `done` has the positions in the list of the errands that are finished.
-pub fn build(errands: [Errand], rules: Rules, done: Set<Size> = Set()) -> Network {
-  require done.all(number => number < errands.size) and done.size < errands.size
+// Returns the position on the map of an errand's line.
+pub fn Network.position_of(self, errand: ErrandNumber) -> Size {
+  @lines.find_where(line => line.errand == errand) else panic("the errand is still on the map")
+}
+
+pub fn build(errands: [Errand], rules: Rules, done: Set<ErrandNumber> = Set()) -> Network {
+  require done.all(errand => Int(errand) < errands.size) and done.size < errands.size
 
   // The lines are the whole list's, with their names, colors and notices, but for the finished.
-  claim result.lines == lines.of(errands).filter(line => not done.has(line.number))
+  claim result.lines == lines.of(errands).filter(line => not done.has(line.errand))
 
   // Each has one weed, in the shape of the weed that its errand grows.
   claim result.heap.weeds.size == result.lines.size
   claim every index, line in result.lines {
-    has_same_shape(result.heap.weeds[index], growth.grow(errands[line.number].words, rules))
+    has_same_shape(result.heap.weeds[index], growth.grow(errands[Int(line.errand)].words, rules))
   }
 
   // With none finished, line n is errand n, and each weed but the first touches an earlier one.
   claim if done.is_empty() {
     result.lines.size == errands.size and every index, line in result.lines {
-      line.number == index and heap.joins(result.heap.weeds[index], result.heap.weeds[..index])
+      Int(line.errand) == index and heap.joins(result.heap.weeds[index], result.heap.weeds[..index])
     }
   }
 
@@ -60,7 +67,12 @@ pub fn build(errands: [Errand], rules: Rules, done: Set<Size> = Set()) -> Networ
 
   left = lines.unfinished(errands, done)
   weeds = errands.map(errand => growth.grow(errand.words, rules))
-  pile = settled(weeds, left, rules.wind)
+  pile = if done.is_empty() {
+    settling.pile_up(weeds, rules.wind)
+  } else {
+    thinned_heap(weeds, left, rules.wind)
+  }
+
   doormat = pile.weeds[0].knots.filter(at => at.y == 0).min_by(at => at.x)
     else panic("the first weed is on the ground")
   places = interchanges.find(pile.weeds)
@@ -69,23 +81,18 @@ pub fn build(errands: [Errand], rules: Rules, done: Set<Size> = Set()) -> Networ
 }
 
 // Piles up the whole list's weeds, and then keeps only those of the lines that are left.
-fn settled(weeds: [Weed], left: [Line], wind: Dial) -> Heap {
-  proved require every line in left { line.number < weeds.size }
-  proved require if left.size == weeds.size {
-    every index, line in left { line.number == index }
-  }
-
+fn thinned_heap(weeds: [Weed], left: [Line], wind: Dial) -> Heap {
+  proved require every line in left { Int(line.errand) < weeds.size }
   claim result.weeds.size == left.size
-  claim every index, line in left { has_same_shape(result.weeds[index], weeds[line.number]) }
-  claim if left.size == weeds.size {
-    every index in 0..weeds.size { heap.joins(result.weeds[index], result.weeds[..index]) }
-  }
+  claim every index, line in left { has_same_shape(result.weeds[index], weeds[Int(line.errand)]) }
 
   whole = settling.pile_up(weeds, wind)
-  if left.size == weeds.size { return whole }
-  pile = resettling.resettle(left.map(line => whole.weeds[line.number]), wind)
-  prove every index, line in left { has_same_shape(pile.weeds[index], weeds[line.number]) } by {
-    weed.shape_carries_over(pile.weeds[index], whole.weeds[line.number], weeds[line.number])
+  pile = resettling.resettle(left.map(line => whole.weeds[Int(line.errand)]), wind)
+  prove every index, line in left {
+    has_same_shape(pile.weeds[index], weeds[Int(line.errand)])
+  } by {
+    errand = Int(line.errand)
+    weed.shape_carries_over(pile.weeds[index], whole.weeds[errand], weeds[errand])
   }
 
   pile

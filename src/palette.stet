@@ -1,3 +1,5 @@
+import ./errands { ErrandNumber }
+
 pub const paper = "#fbf8f0"
 pub const ink = "#28324b"
 pub const faint_ink = "#5f6578"
@@ -10,9 +12,10 @@ const first_colors: List<Text> = [
 ]
 
 // After the chosen colors, each line turns about a golden angle around the color wheel.
-pub fn line_color(line: Size) -> Text {
-  if line < first_colors.size { return first_colors[line] }
-  "hsl({line * 137 % 360}, {42 + line % 2 * 14}%, {42 + line % 3 * 8}%)"
+pub fn line_color(errand: ErrandNumber) -> Text {
+  number = Int(errand)
+  if number < first_colors.size { return first_colors[number] }
+  "hsl({number * 137 % 360}, {42 + number % 2 * 14}%, {42 + number % 3 * 8}%)"
 }
 
-expect Set.of(List.filled_by(200, line => line_color(line))).size == 200
+expect Set.of(List.filled_by(200, number => line_color(ErrandNumber(number)))).size == 200

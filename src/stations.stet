@@ -113,7 +113,7 @@ fn Painter.sign_stops(
 ) {
   for number in first..end {
     for line, weed in map.heap.weeds {
-      name = @unused(names.stop(map.lines[line].name, map.lines[line].number, number))
+      name = @unused(names.stop(map.lines[line].name, map.lines[line].errand, number))
       spots = @stop_spots(weed, line, free[line])
       if number < essential_stops {
         @insist(name, stop_style, if spots.is_empty() { [@last_resort(map, line)] } else { spots })
