@@ -5,9 +5,9 @@ import ./board { Board }
 import ./directions { Card }
 import ./enquiry { Plan }
 import ./journey { Journey }
+import ./key { Key }
 import ./marks { End }
 import ./network { Network }
-import ./notices { Key }
 import ./page { Box, Pixel }
 import ./palette
 import ./scenery

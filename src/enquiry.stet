@@ -1,5 +1,6 @@
 // The errands that someone has finished and the journey that they ask for, by the names they typed.
 
+import ./best_journey
 import ./board { Board }
 import ./costs { Request }
 import ./errands { Errand, ErrandNumber }
@@ -8,7 +9,6 @@ import ./journey { Journey }
 import ./lines { Line }
 import ./names
 import ./network { Network }
-import ./search
 
 pub data Enquiry { from: Text?, to: Text?, avoid: List<Text>, hurry: Bool }
 
@@ -48,7 +48,7 @@ pub fn Enquiry.answer(self, map: Network, signs: Board) -> Plan {
   }
 
   if request.from == request.to { fail Refusal.same_place }
-  way = search.best(request, map.heap.weeds, map.interchanges) else fail Refusal.no_journey
+  way = best_journey.find(request, map.heap.weeds, map.interchanges) else fail Refusal.no_journey
   Plan { way, avoided: request.avoided }
 }
 

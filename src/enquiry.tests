@@ -1,5 +1,5 @@
 import ./growth { Rules }
-import ./stations
+import ./signing
 
 test "a name matches whatever its case, spacing or invisible characters" {
   typed = each(
@@ -28,7 +28,7 @@ test "every station and every line answers to its own name" (line: Text) {
   list =
     [line[..], line[..], "hair cut", "haircut", "open air"].filter_map(text => errands.read(text))
   map = network.build(list, Rules {})
-  signs = stations.sign(map)
+  signs = signing.sign(map)
   for station in signs.stations { expect station_called(station.name, signs) == station.at }
   for index, known in map.lines {
     expect map.position_of(line_called(known.name, map.lines).errand) == index

@@ -7,7 +7,7 @@ import ./enquiry { Enquiry, Refusal }
 import ./errands
 import ./growth { Dial, Rules }
 import ./network
-import ./stations
+import ./signing
 
 const usual = Rules {}
 
@@ -68,7 +68,7 @@ fn main() -> u8 {
   Options { wind, forking, curl, seed, from, to, avoid, hurry, .. } = options
   done = enquiry.finished(options.done, list) catch refusal { return refuse(refusal) }
   map = network.build(list, Rules { wind, forking, curl, seed }, done)
-  signs = stations.sign(map)
+  signs = signing.sign(map)
   plan = Enquiry { from, to, avoid, hurry }.answer(map, signs) catch refusal {
     return refuse(refusal)
   }

@@ -355,7 +355,7 @@ test "asking for the usual end gets the best journey, and not the scenic one" wi
   })
 }
 
-test "any one of the planner's options asks for the best journey" with scenarios {
+test "any one of a journey's options asks for the best journey" with scenarios {
   option = each("--from doormat", "--hurry", "--avoid 'dry cleaning'")
   with_tool(() => {
     expect run_command("{option} --directions", input: five).stdout
@@ -409,7 +409,7 @@ test "the scenic journey is planned on the heap that's left" with scenarios {
   })
 }
 
-test "the planner's options apply to the map that's left" with scenarios {
+test "a journey's options apply to the map that's left" with scenarios {
   done = "--done 'dry cleaning' --done 'buy milk' --done 'Dry Cleaning'"
   stdout = """
     Doormat to Bank, with two changes

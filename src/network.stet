@@ -11,8 +11,8 @@ import ./interchanges { Interchange }
 import ./journey { Journey }
 import ./lines { Line }
 import ./names
-import ./planner
 import ./resettling
+import ./scenic_journey
 import ./settling
 import ./weed { Weed, has_same_shape }
 
@@ -76,7 +76,7 @@ pub fn build(errands: [Errand], rules: Rules, done: Set<ErrandNumber> = Set()) -
   doormat = pile.weeds[0].knots.filter(at => at.y == 0).min_by(at => at.x)
     else panic("the first weed is on the ground")
   places = interchanges.find(pile.weeds)
-  (scenic, outlook) = planner.plan(pile, places, doormat)
+  (scenic, outlook) = scenic_journey.plan(pile, places, doormat)
   Network { lines: left, rules, heap: pile, interchanges: places, doormat, scenic, outlook }
 }
 

@@ -14,7 +14,7 @@ data Lead { seat: Seat, cost: Cost, next: Seat? }
 data Survey { cost: Map<Seat, Cost> = Map(), next: Map<Seat, Seat> = Map() }
 
 // Returns none if the avoided lines leave no way. `places` has to be the weeds' interchanges.
-pub fn best(request: Request, weeds: [Weed], places: [Interchange]) -> Journey? {
+pub fn find(request: Request, weeds: [Weed], places: [Interchange]) -> Journey? {
   require request.from != request.to
   claim audit.is_best(result, request, weeds, places)
 

@@ -3,7 +3,8 @@ import ./grid { Heading, Point }
 import ./growth { Rules }
 import ./samples { heap_of, twig }
 
-// The ticket's order, which owes nothing to `Cost`. The least is the best.
+// Ranks a journey by its changes and then its minutes, or the other way round in a hurry, then by
+// its unnamed changes, and then by each leg. The least is the best. It owes nothing to `Cost`.
 fn rank(legs: [Leg], request: Request) -> List<Int> {
   lengths: List<Int> = legs.map(leg => leg.points.size - 1)
   var order: List<Int> = [legs.size, lengths.sum()]
@@ -38,7 +39,7 @@ fn least_rank(request: Request, weeds: [Weed], places: [Interchange]) -> List<In
 
 fn expect_best(request: Request, weeds: [Weed]) {
   places = interchanges.find(weeds)
-  found = best(request, weeds, places)
+  found = find(request, weeds, places)
   expect found.map(way => rank(way.legs, request)) == least_rank(request, weeds, places)
   if found is some(way) {
     expect way.is_traceable(request.from, weeds, places) and way.end() == request.to
@@ -82,7 +83,7 @@ test "on a grid of streets, where many journeys tie, none is better or missed" (
 }
 
 fn lines_taken(request: Request, weeds: [Weed]) -> List<Size>? {
-  (try best(request, weeds, interchanges.find(weeds))).legs.map(leg => leg.line)
+  (try find(request, weeds, interchanges.find(weeds))).legs.map(leg => leg.line)
 }
 
 fn from_origin(x: Int, y: Int) -> Request {
@@ -118,7 +119,7 @@ test "the audit rejects a worse journey, a closed line and a false \"no journey\
   hurry = Request { ..from_origin(4, 0), in_hurry: true }
   closed = Request { ..hurry, avoided: Set.of([Size(1)]) }
   known = Survey(each(hurry, closed), weeds, places).cost
-  expect not audit.passes(best(closed, weeds, places), known, hurry, weeds, places)
-  expect not audit.passes(best(hurry, weeds, places), known, closed, weeds, places)
+  expect not audit.passes(find(closed, weeds, places), known, hurry, weeds, places)
+  expect not audit.passes(find(hurry, weeds, places), known, closed, weeds, places)
   expect not audit.passes(none, each(known, Map()), hurry, weeds, places)
 }
