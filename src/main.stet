@@ -3,10 +3,12 @@ import io
 import system
 import ./directions { Directions }
 import ./drawing
-import ./enquiry { Enquiry, Refusal }
+import ./enquiry { Enquiry }
 import ./errands
 import ./growth { Dial, Rules }
+import ./lookup
 import ./network
+import ./refusal { Refusal }
 import ./signing
 
 const usual = Rules {}
@@ -66,7 +68,7 @@ fn main() -> u8 {
   }
 
   Options { wind, forking, curl, seed, from, to, avoid, hurry, .. } = options
-  done = enquiry.finished(options.done, list) catch refusal { return refuse(refusal) }
+  done = lookup.finished(options.done, list) catch refusal { return refuse(refusal) }
   map = network.build(list, Rules { wind, forking, curl, seed }, done)
   signs = signing.sign(map)
   plan = Enquiry { from, to, avoid, hurry }.answer(map, signs) catch refusal {

@@ -1,4 +1,5 @@
 import ./growth { Rules }
+import ./network
 import ./signing
 
 test "a name matches whatever its case, spacing or invisible characters" {
