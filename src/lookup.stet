@@ -6,6 +6,7 @@ import ./grid { Point }
 import ./lines { Line }
 import ./names
 import ./refusal { Refusal }
+import ./tidying
 
 // Returns the errands that `--done` names. At least one has to be left to draw.
 pub fn finished(typed_names: [Text], list: [Errand]) -> Set<ErrandNumber> {
@@ -32,7 +33,7 @@ pub fn line_called(typed: Str, known: [Line]) -> Line {
 // Spaces only count where two names differ by nothing else, as "Hair Cut" and "Haircut" do. Of
 // several that read the same, it's the first.
 fn meant(typed: Str, known: [Text]) -> Size? {
-  wanted = names.look(errands.visible_words(typed).join(" "))
+  wanted = names.look(tidying.visible_words(typed).join(" "))
   looks = known.map(name => names.look(name))
   if looks.find(wanted) is some(index) { return index }
 
