@@ -1,13 +1,14 @@
 import cli
 import io
 import system
+import ./board { Board }
 import ./directions { Directions }
 import ./drawing
-import ./enquiry { Enquiry }
-import ./errands
+import ./enquiry { Enquiry, Plan }
+import ./errands { Errand }
 import ./growth { Dial, Rules }
 import ./lookup
-import ./network
+import ./network { Network }
 import ./refusal { Refusal }
 import ./signing
 
@@ -39,55 +40,62 @@ Options is cli.Cli {
   avoid as "--avoid LINE"
 }
 
-fn read_lines() -> List<Text> {
-  var lines = List<Text>()
-  io.each_stdin_line(line => lines.push(line.utf8() else fail io.error("-", :not_utf8)))
-  lines
-}
-
-fn refuse(refusal: Refusal) -> u8 {
-  io.print_error("doormat: {refusal.message()}")  // `io.report` would escape what was typed.
-  if refusal is :no_journey { 1 } else { 2 }
-}
-
 fn main() -> u8 {
   options = cli.read<Options>("doormat") catch e { return cli.report(e) }
-  var texts = List<Text>()
-  for argument in options.errands {
-    typed = system.raw_name_bytes(argument).into_text()
-    texts.push(typed else return io.report(2, "doormat: an errand isn't UTF-8 text"))
-  }
-
-  if texts.is_empty() {
-    texts = read_lines() catch e { return io.report(2, "doormat: {e}") }
-  }
-
-  list = texts.flat_map(text => errands.read_list(text))
-  if list.is_empty() {
-    return io.report(2, "doormat: no errands were given, so the door is clear")
-  }
-
-  Options { wind, forking, curl, seed, from, to, avoid, hurry, .. } = options
-  done = lookup.finished(options.done, list) catch refusal { return refuse(refusal) }
-  map = network.build(list, Rules { wind, forking, curl, seed }, done)
-  signs = signing.sign(map)
-  plan = Enquiry { from, to, avoid, hurry }.answer(map, signs) catch refusal {
-    return refuse(refusal)
-  }
-
-  // The map goes first, so that no directions are printed if it can't be saved.
-  {
-    if options.out is not none or not options.directions {
-      svg = drawing.poster(map, signs, plan)
-      io.save_or_print(options.out?.path(), add => add(svg))
-    }
-
-    if options.directions {
-      io.write_stdout(Directions(plan.way, map.lines, signs).printed())
-    }
-  } catch e {
-    return io.report(1, "doormat: {e}")
+  run(options) catch refusal {
+    io.print_error("doormat: {refusal.message()}")  // `io.report` would escape what was typed.
+    return refusal.exit_code()
   }
 
   0
+}
+
+fn run(options: Options) {
+  Options { wind, forking, curl, seed, from, to, avoid, hurry, .. } = options
+  list = given_errands(options.errands)
+  done = lookup.finished(options.done, list)
+  map = network.build(list, Rules { wind, forking, curl, seed }, done)
+  signs = signing.sign(map)
+  plan = Enquiry { from, to, avoid, hurry }.answer(map, signs)
+  write_out(options, map, signs, plan) catch e { fail Refusal.unwritable(e) }
+}
+
+// Standard input is only read if there are no arguments, even if those have nothing left to do.
+fn given_errands(arguments: [Text]) -> List<Errand> {
+  text = if arguments.is_empty() {
+    read_input() catch e { fail Refusal.unreadable(e) }
+  } else {
+    system.raw_name_bytes(arguments.join("\n")).into_text() else fail Refusal.argument_not_utf8
+  }
+
+  list = errands.read_list(text)
+  if list.is_empty() { fail Refusal.no_errands }
+  list
+}
+
+// Each piece is checked as it comes, so that what isn't text is refused without reading it all.
+// A piece may end partway through a character.
+fn read_input() -> Text {
+  var input = io.stdin(), text = "", pending = List<u8>()
+  while input.next() is some(piece) {
+    pending.append(piece)
+    whole = pending.trim_partial_char().utf8() else fail io.error("-", :not_utf8)
+    text.add(whole)
+    pending.remove_range(0, whole.size)
+  }
+
+  if not pending.is_empty() { fail io.error("-", :not_utf8) }
+  text
+}
+
+// The map goes first, so that no directions are printed if it can't be saved.
+fn write_out(options: Options, map: Network, signs: Board, plan: Plan) {
+  if options.out is not none or not options.directions {
+    svg = drawing.poster(map, signs, plan)
+    io.save_or_print(options.out?.path(), add => add(svg))
+  }
+
+  if options.directions {
+    io.write_stdout(Directions(plan.way, map.lines, signs).printed())
+  }
 }

@@ -53,6 +53,16 @@ test "an errand that isn't UTF-8 is refused, wherever it comes from" with scenar
   })
 }
 
+test "a long input may be cut anywhere as it's read, but can't end inside a character"
+    with scenarios {
+  heading = "# {"x".repeat(each(0..3))}{"郵".repeat(50_000)}"
+  with_tool(() => {
+    expect run_command("", input: "\u{feff}{heading}\nbank") == run_command("bank")
+    expect run_command("", input: concat(["bank\n", heading.bytes[..heading.size - 1]])).exit_code
+      == 2
+  })
+}
+
 test "the key lists each line, and tells the weather" with scenarios {
   with_tool(() => {
     svg = run_command("--wind 10", input: "go to the post office\nbank\nbank\n").stdout
