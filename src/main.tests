@@ -4,6 +4,27 @@ import ./palette
 
 fn with_tool(scene: fn()) { scenarios.run(main, autostart: false, scene) }
 
+// Expects `--directions` to print just these, with a line feed after the last.
+fn expect_directions(arguments: Str, directions: Str, input: Str = "") {
+  with_tool(() => expect_printed(arguments, directions, input))
+}
+
+// The same with `-o`. Returns the map that was saved.
+fn saved_with_directions(arguments: Str, directions: Str, input: Str) -> Text {
+  var svg = ""
+  with_tool(() => {
+    expect_printed("-o map.svg {arguments}", directions, input)
+    svg = scenarios.read_file("map.svg") else panic("it was saved")
+  })
+
+  svg
+}
+
+fn expect_printed(arguments: Str, directions: Str, input: Str) {
+  expect run_command("--directions {arguments}", input: input)
+    == CommandResult { stdout: "{directions}\n" }
+}
+
 test "errands come from the arguments or from standard input, a line for each" with scenarios {
   with_tool(() => {
     printed = run_command("bank dentist")
@@ -104,7 +125,7 @@ test "a pasted to-do list draws the map of its errands" with scenarios {
 
 test "a whole list may be one argument" with scenarios {
   list = "# Today\n- [ ] bank\n- [x] haircut\n- [ ] vet\r\n- [ ] buy milk\n"
-  stdout = """
+  directions = """
     Doormat to Open Air, with three changes
     From Doormat, take the Bank line.
       15 minutes, through Bank After Lunch.
@@ -115,15 +136,12 @@ test "a whole list may be one argument" with scenarios {
     At Biscuit Green, change to the Buy Milk line.
       41 minutes, through Dawdle Junction.
     Alight at Open Air. Allow 78 minutes, on six legs.
-
     """
-  with_tool(() => {
-    expect run_command("'{list}' gym --directions") == CommandResult { stdout }
-  })
+  expect_directions("'{list}' gym", directions)
 }
 
 test "a carriage return, U+2028 or U+2029 ends a line of standard input" with scenarios {
-  stdout = """
+  directions = """
     Doormat to Open Air, with two changes
     From Doormat, take the Bank line.
       15 minutes, through Bank After Lunch.
@@ -132,12 +150,8 @@ test "a carriage return, U+2028 or U+2029 ends a line of standard input" with sc
     At Kettle Circus, change to the Gym line.
       25 minutes, through Teapot End, Dawdle Junction.
     Alight at Open Air. Allow 63 minutes, on six legs.
-
     """
-  with_tool(() => {
-    expect run_command("--directions", input: "# Today\rbank\u{2028}vet\u{2029}gym\r")
-      == CommandResult { stdout }
-  })
+  expect_directions("", directions, input: "# Today\rbank\u{2028}vet\u{2029}gym\r")
 }
 
 // How a line of a list starts, and whether that leaves it still to do.
@@ -209,7 +223,7 @@ test "names that only differ in capitals are told apart, and keep their capitals
 
 test "an errand that fits keeps its last word" with scenarios {
   list = "turn heating on\nturn heating off\nbuy vitamin A\nwrite to the council about the bins\n"
-  stdout = """
+  directions = """
     Doormat to Open Air, with three changes
     From Doormat, take the Turn Heating On line.
       26 minutes, through Turn Heating On Someday.
@@ -220,11 +234,8 @@ test "an errand that fits keeps its last word" with scenarios {
     At Biscuit Green, change to the Write to Council line.
       21 minutes, non-stop.
     Alight at Open Air. Allow 100 minutes, on six legs.
-
     """
-  with_tool(() => {
-    expect run_command("--directions", input: list) == CommandResult { stdout }
-  })
+  expect_directions("", directions, input: list)
 }
 
 const five = "go to the post office\ncall the dentist\nbank\nbuy milk\ndry cleaning\n"
@@ -245,7 +256,7 @@ fn bends(svg: Str) -> Int {
 }
 
 test "--directions prints the scenic journey, and what each leg passes" with scenarios {
-  stdout = """
+  directions = """
     Doormat to Open Air, with three changes
     From Doormat, take the Post Office line.
       16 minutes, non-stop.
@@ -256,11 +267,8 @@ test "--directions prints the scenic journey, and what each leg passes" with sce
     At Biscuit Green, change to the Buy Milk line.
       38 minutes, through Dawdle Junction, Teapot End.
     Alight at Open Air. Allow 93 minutes, on six legs.
-
     """
-  with_tool(() => {
-    expect run_command("--directions", input: five) == CommandResult { stdout }
-  })
+  expect_directions("", directions, input: five)
 }
 
 test "--directions with -o saves the map too, and prints nothing if it can't" with scenarios {
@@ -273,24 +281,20 @@ test "--directions with -o saves the map too, and prints nothing if it can't" wi
 }
 
 test "the best journey has the fewest changes" with scenarios {
-  asked = "--from 'open  air' --to BANK --directions"
-  stdout = """
+  directions = """
     Open Air to Bank, with one change
     From Open Air, take the Buy Milk line.
       38 minutes, through Teapot End, Dawdle Junction.
     At Biscuit Green, change to the Bank line.
       13 minutes, non-stop.
     Alight at Bank. Allow 51 minutes, on six legs.
-
     """
-  with_tool(() => {
-    expect run_command(asked, input: five) == CommandResult { stdout }
-  })
+  expect_directions("--from 'open  air' --to BANK", directions, input: five)
 }
 
 test "with --hurry it has the fewest minutes, and may change at an unnamed ring" with scenarios {
-  asked = "--from 'Open Air' --to Bank --hurry --directions -o hurry.svg"
-  stdout = """
+  asked = "--from 'Open Air' --to Bank --hurry"
+  directions = """
     Open Air to Bank, with two changes
     From Open Air, take the Buy Milk line.
       28 minutes, non-stop.
@@ -299,37 +303,27 @@ test "with --hurry it has the fewest minutes, and may change at an unnamed ring"
     At ring 2, change to the Bank line.
       15 minutes, non-stop.
     Alight at Bank. Allow 50 minutes, on six legs.
-
     """
-  with_tool(() => {
-    expect run_command(asked, input: five) == CommandResult { stdout }
-    svg = scenarios.read_file("hurry.svg") else panic("it was saved")
-    expect svg.cut_text("id=\"directions\"").0.count("class=\"change\"") == 2
-    expect stdout.lines().all(row => svg.contains(">{row.trim()}<"))
-  })
+  svg = saved_with_directions(asked, directions, input: five)
+  expect svg.cut_text("id=\"directions\"").0.count("class=\"change\"") == 2
+  expect directions.lines().all(row => svg.contains(">{row.trim()}<"))
 }
 
 test "an avoided line is closed, but its interchanges aren't" with scenarios {
-  asked =
-    "--from 'Kettle Circus' --avoid 'call dentist' --avoid 'Dry Cleaning' --directions -o avoid.svg"
-  stdout = """
+  asked = "--from 'Kettle Circus' --avoid 'call dentist' --avoid 'Dry Cleaning'"
+  directions = """
     Kettle Circus to Open Air, with one change
     From Kettle Circus, take the Bank line.
       11 minutes, non-stop.
     At Biscuit Green, change to the Buy Milk line.
       38 minutes, through Dawdle Junction, Teapot End.
     Alight at Open Air. Allow 49 minutes, on six legs.
-
     """
-  with_tool(() => {
-    expect run_command(asked, input: five) == CommandResult { stdout }
-    expect scenarios.read_file("avoid.svg")?.count(">Closed to beetles.<") == 2
-  })
+  expect saved_with_directions(asked, directions, input: five).count(">Closed to beetles.<") == 2
 }
 
 test "a journey may run from one stop to another" with scenarios {
-  asked = "--from Bank --to 'Dry Cleaning' --directions"
-  stdout = """
+  directions = """
     Bank to Dry Cleaning, with three changes
     From Bank, take the Bank line.
       18 minutes, non-stop.
@@ -340,16 +334,12 @@ test "a journey may run from one stop to another" with scenarios {
     At Drizzle Green, change to the Dry Cleaning line.
       8 minutes, non-stop.
     Alight at Dry Cleaning. Allow 67 minutes, on six legs.
-
     """
-  with_tool(() => {
-    expect run_command(asked, input: five) == CommandResult { stdout }
-  })
+  expect_directions("--from Bank --to 'Dry Cleaning'", directions, input: five)
 }
 
 test "asking for the usual end gets the best journey, and not the scenic one" with scenarios {
-  asked = "--to 'Open Air' --directions"
-  stdout = """
+  directions = """
     Doormat to Open Air, with two changes
     From Doormat, take the Post Office line.
       23 minutes, non-stop.
@@ -358,11 +348,8 @@ test "asking for the usual end gets the best journey, and not the scenic one" wi
     At Dawdle Junction, change to the Buy Milk line.
       31 minutes, through Teapot End.
     Alight at Open Air. Allow 85 minutes, on six legs.
-
     """
-  with_tool(() => {
-    expect run_command(asked, input: five) == CommandResult { stdout }
-  })
+  expect_directions("--to 'Open Air'", directions, input: five)
 }
 
 test "any one of a journey's options asks for the best journey" with scenarios {
@@ -402,18 +389,19 @@ test "a refusal says why, prints nothing and leaves the -o file alone" with scen
 }
 
 test "the scenic journey is planned on the heap that's left" with scenarios {
-  stdout = """
+  directions = """
     Doormat to Open Air, with one change
     From Doormat, take the Bank line.
       15 minutes, through Bank After Lunch.
     At Dither Cross, change to the Vet line.
       20 minutes, non-stop.
     Alight at Open Air. Allow 35 minutes, on six legs.
-
     """
+  expect_directions("--done 'Bank Again'", directions, input: "bank\nvet\nbank\n")
+}
+
+test "the scenic journey stays if it doesn't need the last weed" with scenarios {
   with_tool(() => {
-    expect run_command("--done 'Bank Again' --directions", input: "bank\nvet\nbank\n")
-      == CommandResult { stdout }
     expect run_command("--done 'Dry Cleaning' --directions", input: five)
       == run_command("--directions", input: five)
   })
@@ -421,7 +409,7 @@ test "the scenic journey is planned on the heap that's left" with scenarios {
 
 test "a journey's options apply to the map that's left" with scenarios {
   done = "--done 'dry cleaning' --done 'buy milk' --done 'Dry Cleaning'"
-  stdout = """
+  directions = """
     Doormat to Bank, with two changes
     From Doormat, take the Post Office line.
       23 minutes, non-stop.
@@ -430,12 +418,8 @@ test "a journey's options apply to the map that's left" with scenarios {
     At Kettle Circus, change to the Bank line.
       18 minutes, non-stop.
     Alight at Bank. Allow 60 minutes, on six legs.
-
     """
-  with_tool(() => {
-    expect run_command("{done} --to Bank --hurry --directions", input: five)
-      == CommandResult { stdout }
-  })
+  expect_directions("{done} --to Bank --hurry", directions, input: five)
 }
 
 // Each line's color and twigs, as they're drawn.
@@ -487,24 +471,21 @@ test "a line keeps its name when the one that it's named after is done" with sce
 }
 
 test "finishing \"check\" leaves \"check in\" to do" with scenarios {
-  stdout = """
+  directions = """
     Doormat to Open Air, with one change
     From Doormat, take the Gym line.
       18 minutes, non-stop.
     At Dither Cross, change to the Check In line.
       26 minutes, non-stop.
     Alight at Open Air. Allow 44 minutes, on six legs.
-
     """
-  with_tool(() => {
-    expect run_command("gym 'check in' check --done check --directions") == CommandResult { stdout }
-  })
+  expect_directions("gym 'check in' check --done check", directions)
 }
 
 test "an errand can be finished by its own words, but a line's name comes first" with scenarios {
   done = "--done bank --done 'Call the  DENTIST' --done 'go to the bank'"
   list = "gym\nvet\ngo to the bank\nbank\n- [ ] call the dentist\n"
-  stdout = """
+  directions = """
     Doormat to Open Air, with two changes
     From Doormat, take the Gym line.
       19 minutes, non-stop.
@@ -513,11 +494,8 @@ test "an errand can be finished by its own words, but a line's name comes first"
     At Kettle Circus, change to the Bank Again line.
       44 minutes, through Bank Again (Closed).
     Alight at Open Air. Allow 92 minutes, on six legs.
-
     """
-  with_tool(() => {
-    expect run_command("{done} --directions", input: list) == CommandResult { stdout }
-  })
+  expect_directions("{done}", directions, input: list)
 }
 
 // Errands whose words are often another's words, or another's name.
@@ -592,12 +570,6 @@ test "when every errand is done, the door is clear" with scenarios {
   })
 }
 
-// Expects the command to print just these directions, given with no line feed after the last.
-fn expect_directions(arguments: Str, input: Str, directions: Str) {
-  expect run_command("--directions {arguments}", input: input)
-    == CommandResult { stdout: "{directions}\n" }
-}
-
 test "an errand that looks like an option goes after --, and a long word is cut" with scenarios {
   directions = """
     Doormat to Open Air, with no changes
@@ -605,7 +577,7 @@ test "an errand that looks like an option goes after --, and a long word is cut"
       28 minutes, through -supercalifragilist… Eventually.
     Alight at Open Air. Allow 28 minutes, on six legs.
     """
-  with_tool(() => expect_directions("-- -supercalifragilisticexpialidocious", "", directions))
+  expect_directions("-- -supercalifragilisticexpialidocious", directions)
 }
 
 test "the dials and the seed work together" with scenarios {
@@ -622,11 +594,10 @@ test "the dials and the seed work together" with scenarios {
       47 minutes, through Blanket Cross.
     Alight at Open Air. Allow 116 minutes, on six legs.
     """
-  with_tool(() => expect_directions(dials, "post office\nvet\ngym\ntax return\n", directions))
+  expect_directions(dials, directions, input: "post office\nvet\ngym\ntax return\n")
 }
 
 test "what's left may take more than three changes to climb" with scenarios {
-  asked = "milk council insurance school tax bread passport --done milk"
   directions = """
     Doormat to Open Air, with 4 changes
     From Doormat, take the Council line.
@@ -641,11 +612,10 @@ test "what's left may take more than three changes to climb" with scenarios {
       32 minutes, through Passport If Dry.
     Alight at Open Air. Allow 113 minutes, on six legs.
     """
-  with_tool(() => expect_directions(asked, "", directions))
+  expect_directions("milk council insurance school tax bread passport --done milk", directions)
 }
 
 test "--avoid closes the line that it names, when an earlier errand is done" with scenarios {
-  asked = "--done vet --avoid haircut --from Bank --to Chemist"
   directions = """
     Bank to Chemist, with two changes
     From Bank, take the Bank line.
@@ -656,8 +626,10 @@ test "--avoid closes the line that it names, when an earlier errand is done" wit
       12 minutes, non-stop.
     Alight at Chemist. Allow 52 minutes, on six legs.
     """
-  with_tool(
-    () => expect_directions(asked, "bank\nvet\ngym\nlibrary\nhaircut\nchemist\n", directions)
+  expect_directions(
+    "--done vet --avoid haircut --from Bank --to Chemist",
+    directions,
+    input: "bank\nvet\ngym\nlibrary\nhaircut\nchemist\n",
   )
 }
 
