@@ -1,7 +1,7 @@
 import unicode
 import ./errands
 import ./growth { Rules }
-import ./samples { Count, network_of }
+import ./samples { Count, everyday_network, mixed_network, network_for, network_of }
 
 test "every line has its three stops, and every change has a name" (count: Count, rules: Rules) {
   map = network_of(count, rules)
@@ -19,23 +19,6 @@ test "every line has its three stops, and every change has a name" (count: Count
 }
 
 fn Network.line_names(self) -> List<Text> { @lines.map(line => line.name) }
-
-fn network_for(lines: [Str], rules: Rules) -> Network {
-  network.build(lines.map(line => errands.read(line) else panic("it has words")), rules)
-}
-
-const places: List<Text> = [
-  "vet",
-  "return library books",
-  "WWWWWWWWWWWWWWWWWWWW",
-  "mmmmmm mmmmmm mmmmmm",
-  "郵便局郵便局郵便局郵便局",
-]
-
-// Its errands have short names and long ones.
-fn mixed_network(count: Int, rules: Rules) -> Network {
-  network_for(List.filled_by(count, number => places[number % places.size][..]), rules)
-}
 
 fn squared_gap(box: page.Box, at: page.Pixel) -> Int {
   across = max(max(box.left - at.x, at.x - box.right), 0)
@@ -148,27 +131,20 @@ test "no name can be misread in a large, dense heap" {
   expect misread(mixed_network(25, Rules { forking: 10, wind: 10 })) == []
 }
 
-const everyday: List<Str> = [
-  "go to the post office",
-  "call the dentist",
-  "bank",
-  "return library books",
-]
-
-fn everyday_network(seed: Int) -> Network { network_for(everyday, Rules { seed }) }
-
-test "a name keeps off the edge of a numbered ring" { expect covered(everyday_network(21)) == [] }
+test "a name keeps off the edge of a numbered ring" {
+  expect covered(everyday_network(Rules { seed: 21 })) == []
+}
 
 test "a later stop's mark keeps out of an earlier name" {
-  expect covered(everyday_network(15)) == []
+  expect covered(everyday_network(Rules { seed: 15 })) == []
 }
 
 test "a later thin line keeps out of an earlier name" {
-  expect covered(everyday_network(382)) == []
+  expect covered(everyday_network(Rules { seed: 382 })) == []
 }
 
 test "the thin line from a change doesn't run through another ring" {
-  map = network_for(everyday, Rules { wind: 6, forking: 5, curl: 0, seed: 97 })
+  map = everyday_network(Rules { wind: 6, forking: 5, curl: 0, seed: 97 })
   change = sign(map).stations.first_where(named => named.at == map.scenic.changes()[1])
     else panic("no badge")
   end = change.leader else page.pixel(change.at)
@@ -178,7 +154,7 @@ test "the thin line from a change doesn't run through another ring" {
 }
 
 test "a name isn't nearer to another ring than to its own station" {
-  map = everyday_network(31)
+  map = everyday_network(Rules { seed: 31 })
   for named in sign(map).stations {
     expect not map.interchanges.any(place => is_within(named.box, 11.0, page.pixel(place.at)))
   }
