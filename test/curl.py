@@ -1,8 +1,8 @@
 #!/usr/bin/env python3
 """Measures how curly the built program's twigs are at each --curl, over many weeds."""
 
-import picture
-from journeys import drawn
+from program import draw
+from svg import read_lines
 
 ERRANDS = [f"job {number}" for number in range(25)]
 HEADINGS = [(1, 0), (1, 1), (0, 1), (-1, 1), (-1, 0), (-1, -1), (0, -1), (1, -1)]
@@ -16,11 +16,11 @@ def turns(stroke):
 
 def curliness(*options):
     """Returns the bends for each step of twig, and how far a weed's curliest stroke winds round."""
-    weeds = [picture.strokes_of(line) for seed in range(6)
-             for line in picture.of_class(drawn(ERRANDS, [f"--seed={seed}", *options]), "line")]
+    lines = [line for seed in range(6) for line in read_lines(draw(ERRANDS, [f"--seed={seed}", *options]))]
+    weeds = [line.strokes for line in lines]
     bends = sum(len({to for stroke in weed for to, turn in zip(stroke[2:], turns(stroke)) if turn})
                 for weed in weeds)
-    steps = sum(len(set().union(*map(picture.steps, weed))) for weed in weeds)
+    steps = sum(len(line.steps) for line in lines)
     winding = sum(max(abs(sum(turns(stroke))) for stroke in weed) for weed in weeds)
     print(*options, f"{bends / steps:.3f} bends a step, winding {winding / len(weeds):.1f}", flush=True)
     return bends / steps, winding / len(weeds)

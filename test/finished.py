@@ -4,17 +4,20 @@
 import itertools
 import random
 
-import picture
-from journeys import FIVE, drawn, notices
-from picture import of_class, with_id, words
+import checks
+from program import FIVE, draw
+from svg import SVG, of_class, read_lines, with_id, words
 
 
-def lines(root):
-    """Returns each line's color, notice and strokes by its name, in the key's order."""
-    twigs = of_class(root, "line")
-    colors = [line.get("stroke") for line in twigs]
-    return dict(zip(picture.read_key(root, colors),
-                    zip(colors, notices(root), map(picture.strokes_of, twigs), strict=True)))
+def by_name(root):
+    return {line.name: line for line in read_lines(root)}
+
+
+def draw_whole(errands, options):
+    """Returns the whole list's lines, by name."""
+    root = draw(errands, options)
+    checks.check_key(root, read_lines(root))
+    return by_name(root)
 
 
 def shapes(strokes):
@@ -32,37 +35,38 @@ def is_in_one_piece(weeds):
     return all(weed <= reached for weed in weeds)
 
 
-def check(errands, whole, done, *options):
+def check(errands, before, done, *options):
     """Returns the picture, and the names of the lines that moved."""
-    root = picture.check(errands, *options, done=done)
-    before, after = lines(whole), lines(root)
+    root = checks.check_map(errands, *options, done=done)
+    after = by_name(root)
     assert list(after) == [name for name in before if name not in done]
-    assert is_in_one_piece([set().union(*strokes) for _, _, strokes in after.values()])
-    for name, (color, notice, strokes) in after.items():
-        assert (color, notice) == before[name][:2], f"{name} has another color or notice"
-        assert shapes(strokes)[0] in shapes(before[name][2]), f"{name} has another shape"
+    assert is_in_one_piece([line.knots for line in after.values()])
+    for name, line in after.items():
+        was = before[name]
+        assert (line.color, line.notice) == (was.color, was.notice), f"{name} has another color or notice"
+        assert shapes(line.strokes)[0] in shapes(was.strokes), f"{name} has another shape"
 
     texts = [words(block) for part in ["names", "notices", "directions"]
-             for block in with_id(root, part).findall(picture.SVG + "svg")]
+             for block in with_id(root, part).findall(SVG + "svg")]
     for name in done:
         assert not any(f" {name} " in f" {text} " for text in texts), f"{name} is still named"
-        assert all(part.get("stroke") != before[name][0] for part in root.iter()), f"{name} is still drawn"
+        assert all(part.get("stroke") != before[name].color for part in root.iter()), f"{name} is still drawn"
     return root, [name for name in after if after[name] != before[name]]
 
 
 def check_at_random(count, tries, *options):
     rng, errands = random.Random(count), [f"job {number}" for number in range(count)]
-    whole = drawn(errands, options)
+    whole = draw_whole(errands, options)
     for _ in range(tries):
-        check(errands, whole, rng.sample(list(lines(whole)), rng.randrange(1, count)), *options)
+        check(errands, whole, rng.sample(list(whole), rng.randrange(1, count)), *options)
 
 
 if __name__ == "__main__":
-    whole = drawn(FIVE, [])
+    whole = draw_whole(FIVE, [])
     root, moved = check(FIVE, whole, ["Buy Milk"])
     assert moved == [] and len(of_class(root, "interchange")) == 9
     for size in range(1, len(FIVE)):
-        for done in itertools.combinations(lines(whole), size):
+        for done in itertools.combinations(whole, size):
             check(FIVE, whole, done)
 
     check_at_random(12, 8, "--wind=0", "--forking=10", "--curl=10")
@@ -71,5 +75,5 @@ if __name__ == "__main__":
 
     # What's left buries the only line that's three changes away, so the beetle climbs on.
     jobs, options = [f"job {number}" for number in range(12)], ["--seed=2558", "--wind=0", "--forking=10", "--curl=10"]
-    root, _ = check(jobs, drawn(jobs, options), ["Job 0"], *options)
+    root, _ = check(jobs, draw_whole(jobs, options), ["Job 0"], *options)
     assert len(of_class(root, "leg")) == 5

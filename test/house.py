@@ -1,17 +1,17 @@
 #!/usr/bin/env python3
 """Runs the built program, and checks that the walls, the roof and the ground are drawn where the
-weeds take them to be. That's the outline that picture.py checks the weeds against."""
+weeds take them to be. That's the outline that checks.py checks the weeds against."""
 
 import collections
 import math
 import re
-import xml.etree.ElementTree as ElementTree
 
-import picture
-from picture import SVG, pixel
+import checks
+from program import EVERYDAY, FIVE, draw
+from svg import SVG, center_line, corner, diamonds, pixel, read_lines, with_id
 
-ROOF = [pixel((x, picture.roof(x))) for x in range(-14, 1)]
-WALLS = [pixel((x, y)) for x in [-14, 0] for y in range(picture.roof(x))]
+ROOF = [pixel((x, checks.roof(x))) for x in range(-14, 1)]
+WALLS = [pixel((x, y)) for x in [-14, 0] for y in range(checks.roof(x))]
 DOOR = [pixel((0, y)) for y in range(1, 11)]
 
 # Anything else, such as a style, a clip or an opacity, could move or hide a shape unnoticed.
@@ -53,7 +53,7 @@ def shapes(element, offset=0j, paint={}):
     assert set(element.attrib) <= UNDERSTOOD, f"a {tag} has {set(element.attrib) - UNDERSTOOD}"
     if element.get("transform"):
         assert re.fullmatch(r"translate\(-?\d+ -?\d+\)", element.get("transform")), f"a {tag} is distorted"
-        offset += complex(*picture.corner(element))
+        offset += complex(*corner(element))
     is_sheet = not paint  # Nothing is above it to inherit from.
     paint = paint | element.attrib
     if tag == "g" or is_sheet:
@@ -100,15 +100,15 @@ def check_ground(drawn, twig, root):
     for x in range(left, left + width + 1):
         assert lies_on(earth, (x, 0), twig) and lies_on(edge, (x, 0), twig), f"the ground has moved at {x}"
     assert earth.is_filled and earth.points[2].imag >= top + height, "the ground is hollow"
-    assert lies_on(mat, pixel(picture.diamonds(root)[0]), twig), "the mat has moved"
+    assert lies_on(mat, pixel(diamonds(root)[0]), twig), "the mat has moved"
     return earth.points[0].imag
 
 
 def check_house(drawn, twig, root, ground_level):
     """Returns the roof. The chimney and its smoke are scenery, and may be anywhere."""
-    house = set(picture.with_id(root, "house").iter())
+    house = set(with_id(root, "house").iter())
     chimney, smoke, walls, roof, *fittings = [shape for shape in drawn if shape.element in house]
-    door = next(shape for shape in fittings if shape.element is picture.with_id(root, "door")[0])
+    door = next(shape for shape in fittings if shape.element is with_id(root, "door")[0])
     for name, shape, corners, outline in [("roof", roof, 3, ROOF), ("wall", walls, 5, WALLS + ROOF),
                                           ("door", door, 4, DOOR)]:
         assert re.fullmatch(r"M[-\d. LlHhVv]+z", shape.element.get("d")), f"the {name} isn't straight"
@@ -124,20 +124,21 @@ def check_house(drawn, twig, root, ground_level):
 
 def check(errands, *options):
     """Returns the lines whose twigs touch the roof as it's drawn."""
-    root = ElementTree.fromstring(picture.draw(errands, options))
+    root = draw(errands, options)
     drawn = list(shapes(root))
     twigs = [shape for shape in drawn if shape.element.get("class") == "line"]
     for twig in twigs:
         assert twig.points == path_points(twig.element.get("d")), "a weed has moved off the lattice"
     roof = check_house(drawn, twigs[0], root, check_ground(drawn, twigs[0], root))
-    names = picture.read_key(root, [twig.element.get("stroke") for twig in twigs])
-    return [name for name, twig in zip(names, twigs)
-            if any(lies_on(roof, at, twig) for at in picture.center_line(twig.element.get("d")))]
+    lines = read_lines(root)
+    checks.check_key(root, lines)
+    return [line.name for line, twig in zip(lines, twigs, strict=True)
+            if any(lies_on(roof, at, twig) for at in center_line(twig.element.get("d")))]
 
 
 if __name__ == "__main__":
     # Dry Cleaning rests on the slope, and Post Office reaches up the wall to the eaves.
-    on_roof = check(["go to the post office", "call the dentist", "bank", "buy milk", "dry cleaning"])
+    on_roof = check(FIVE)
     assert on_roof == ["Post Office", "Dry Cleaning"], f"the roof is touched by {on_roof}"
     check(["bank"], "--wind=0")
-    check(picture.EVERYDAY * 3, "--wind=10", "--forking=10")
+    check(EVERYDAY * 3, "--wind=10", "--forking=10")
