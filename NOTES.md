@@ -63,8 +63,8 @@ There are none.
 
 ### The heap
 - Each step of `--curl` above 5 coils another fifth of the boughs and twigs, as far as there's room,
-  but never the wind's strays. Coils take up room, so a curlier weed has slightly fewer twigs, and a
-  single weed may not be curlier at every step.
+  but never the wind's strays. Taken over many weeds it's curlier than the step below, though one
+  weed may not be. Coils take up room, so a curlier weed has slightly fewer twigs.
 - The wind blows from the right. A weed settles on the ground or in a hollow, and only perches on
   one other weed when it has no such place.
 - The chimney is scenery, and no part of the house. Nothing keeps a twig off it.
@@ -99,5 +99,6 @@ There are none.
   fails too may the line cross another name. With errands that are each one long word, the first
   has been seen from about 25 errands, and the second from 50.
 - A numbered ring, or the disc at a journey's start or end, is drawn smaller where it would
-  otherwise touch a name. The highlight stops short of a name too.
+  otherwise touch a name. The highlight stops short of a name too, and stands out from every line's
+  color.
 - The first 372 lines have different colors, and then they come round again.
